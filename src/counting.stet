@@ -1,0 +1,82 @@
+// The contract's counting rules, which say how much of one minute counts.
+
+// A minute has this many ticks, so that whole percentages and pro rata shares such as 2/3 or 6/7
+// are exact.
+pub const full = 12_600
+
+// The ticks that one minute adds to the clock.
+pub type Share = Int where 0 <= it <= full
+
+// Something that an account says was so during a minute.
+pub type Fact =
+  | waiting      // The notice hasn't started the clock yet.
+  | completed    // Loading is over.
+  | work         // Cargo is being loaded.
+  | cause(Text)  // The cause of an exception, such as rain or a breakdown.
+
+pub data Exception {
+  cause: Text,
+  share: Share,
+  lapses: Bool,               // It stops applying once the allowance is spent.
+  unless_used: Bool = false,  // It doesn't apply while work goes on.
+}
+
+pub data Rules {
+  exceptions: List<Exception> = [],
+  early_work: Share = 0,  // What work counts for before the notice has started the clock.
+}
+
+pub fn Exception.applies(self, facts: [Fact], is_spent: Bool) -> Bool {
+  claim if not facts.has(:cause(@cause)) { not result }
+  claim if @lapses and is_spent { not result }
+  claim if @unless_used and facts.has(:work) { not result }
+
+  is_lifted = (@lapses and is_spent) or (@unless_used and facts.has(:work))
+  facts.has(:cause(@cause)) and not is_lifted
+}
+
+// What a minute would count for if no exception applied.
+pub fn Rules.base_share(self, facts: [Fact]) -> Share {
+  if facts.has(:completed) { return 0 }
+  if not facts.has(:waiting) { return full }
+  if facts.has(:work) { @early_work } else { 0 }
+}
+
+pub fn Rules.share(self, facts: [Fact], is_spent: Bool) -> Share {
+  // The minute counts at the lowest rate that applies.
+  claim result <= @base_share(facts)
+  claim every rule in @exceptions {
+    if rule.applies(facts, is_spent) { result <= rule.share }
+  }
+
+  // Overlapping exceptions never compound into a rate that the contract doesn't have.
+  claim result == @base_share(facts)
+    or any rule in @exceptions { rule.applies(facts, is_spent) and result == rule.share }
+
+  // Nothing counts after loading is over, or while an idle ship waits for the clock to start.
+  claim if facts.has(:completed) or (facts.has(:waiting) and not facts.has(:work)) { result == 0 }
+
+  var lowest = @base_share(facts)
+  for rule in @exceptions {
+    if rule.applies(facts, is_spent) { lowest = min(lowest, rule.share) }
+  }
+
+  lowest
+}
+
+// Once on demurrage, always on demurrage, unless an exception says that it still applies.
+pub proof fn lapsed_exceptions_take_nothing_off(rules: Rules, facts: [Fact]) {
+  require not facts.has(:waiting) and not facts.has(:completed)
+  require every rule in rules.exceptions {
+    if facts.has(:cause(rule.cause)) { rule.lapses }
+  }
+
+  claim rules.share(facts, true) == full
+}
+
+pub proof fn lasting_exceptions_still_apply(rules: Rules, facts: [Fact], rule: Exception) {
+  require rules.exceptions.has(rule) and not rule.lapses and facts.has(:cause(rule.cause))
+  require not (rule.unless_used and facts.has(:work))
+
+  claim rules.share(facts, true) <= rule.share
+}
