@@ -1,0 +1,56 @@
+// What the time on the clock costs.
+import ./clock { Ticks }
+import ./counting
+import ./minutes
+
+pub type Money = Decimal(2)
+
+// With this limit, the longest possible call can't overflow a Money.
+pub type DailyRate = Money where 0 <= it <= 10_000_000_000
+
+const ticks_per_day = minutes.per_day * counting.full
+
+pub data Tariff {
+  allowance: Ticks,
+  demurrage: DailyRate,     // The customer pays this for time beyond the allowance.
+  despatch: DailyRate = 0,  // The owner pays this for allowance that's left over.
+}
+
+// What the customer owes before rounding, in cents times `ticks_per_day`.
+pub fn Tariff.exact_charge(self, counted: Ticks) -> i128 {
+  rate = if counted > @allowance { @demurrage } else { @despatch }
+  i128(counted - @allowance) * i128(rate.units)
+}
+
+// What the customer owes. It's negative if the owner owes despatch.
+pub fn Tariff.charge(self, counted: Ticks) -> Money {
+  // It's the daily rate, pro rata, to the nearest cent.
+  claim if counted >= @allowance {
+    2 * (result.units * ticks_per_day - (counted - @allowance) * @demurrage.units).abs()
+      <= ticks_per_day
+  }
+
+  claim if counted <= @allowance {
+    2 * (result.units * ticks_per_day + (@allowance - counted) * @despatch.units).abs()
+      <= ticks_per_day
+  }
+
+  // A customer who stays within the allowance never pays, and one who doesn't is never paid.
+  claim if counted <= @allowance { result <= 0 }
+  claim if counted >= @allowance { result >= 0 }
+
+  if counted > @allowance { return pro_rata(@demurrage, counted - @allowance) }
+  -pro_rata(@despatch, @allowance - counted)
+}
+
+fn pro_rata(rate: DailyRate, time: Ticks) -> Money {
+  cents = rate.units.mul_div(time, ticks_per_day, :half_up) else panic("a daily rate is limited")
+  Money.units(cents)
+}
+
+const tariff = Tariff { allowance: ticks_per_day, demurrage: 24_000, despatch: 12_000 }
+
+expect tariff.charge(ticks_per_day) == 0
+expect tariff.charge(ticks_per_day + counting.full) == 16.67
+expect tariff.charge(ticks_per_day / 2) == -6000
+expect Tariff { allowance: 0, demurrage: 0.01 }.charge(ticks_per_day / 2) == 0.01
