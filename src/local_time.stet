@@ -1,0 +1,82 @@
+// Reads and writes times as the port's clocks show them.
+import time
+import tzdata
+import zone
+import ./lines { invalid }
+import ./minutes { Minute, Span }
+
+const first_year = 1900
+const last_year = 2999
+
+pub type PortZone { zone: zone.Zone }
+
+// A port whose clocks never change.
+pub fn PortZone.fixed() -> PortZone { PortZone { zone: zone.Zone.new_utc() } }
+
+pub fn PortZone.named(name: Str) -> PortZone {
+  found =
+    tzdata.load(name) else fail invalid("'{name}' isn't a time zone, such as Europe/Amsterdam")
+  PortZone { zone: found }
+}
+
+fn to_minute(moment: Moment) -> Minute { moment.seconds().floor_div(60) }
+
+fn to_moment(minute: Minute) -> Moment { Moment.from_seconds(minute * 60) }
+
+pub fn read_date(word: Str) -> time.Date {
+  date = time.Date.parse(word) else fail invalid("'{word}' isn't a date, such as 2027-03-01")
+  if not (first_year <= date.year <= last_year) {
+    fail invalid("the year must be from {first_year} to {last_year}")
+  }
+
+  date
+}
+
+fn read_time_of_day(word: Str) -> time.TimeOfDay {
+  if word.size == "HH:MM".size and time.TimeOfDay.parse(word) is some(parsed) { return parsed }
+  fail invalid("'{word}' isn't a time, such as 08:30")
+}
+
+fn day_after(date: time.Date) -> time.Date {
+  date.plus_days(1) else panic("the years that are read end long before the calendar does")
+}
+
+// Reads a time such as 08:30, or 24:00 for the end of the day. In an hour that the clocks repeat,
+// it has to say which one it means, as in 02:30+01:00.
+pub fn PortZone.read(self, date: time.Date, word: Str) -> Minute {
+  if word == "24:00" { return to_minute(@zone.start_of_day(day_after(date))) }
+
+  shown = word[..word.find_in(ascii_set("+-")) else word.size]
+  wall = zone.LocalTime { date, time: read_time_of_day(shown) }
+  candidates: List<Moment> = match @zone.to_moment(wall) {
+    :unique(moment) => [moment]
+    :ambiguous(first, second) => [first, second]
+    :skipped(_, _) => fail invalid("the port's clocks skipped {date} {shown}")
+  }
+
+  if shown == word and candidates is [only] { return to_minute(only) }
+  for moment in candidates {
+    if @zone.format("%H:%M%:z", moment) == word { return to_minute(moment) }
+  }
+
+  choices = candidates.map(moment => @zone.format("%H:%M%:z", moment)).join(" or ")
+  fail invalid("at this port, {date} {word} has to be written as {choices}")
+}
+
+fn PortZone.date_at(self, minute: Minute) -> time.Date { @zone.to_local(to_moment(minute)).date }
+
+fn PortZone.show_time_of_day(self, minute: Minute) -> Text {
+  moment = to_moment(minute)
+  is_repeated = @zone.to_moment(@zone.to_local(moment)) is :ambiguous(_, _)
+  @zone.format(if is_repeated { "%H:%M%:z" } else { "%H:%M" }, moment)
+}
+
+pub fn PortZone.show(self, minute: Minute) -> Text {
+  "{@date_at(minute)} {@show_time_of_day(minute)}"
+}
+
+pub fn PortZone.show_span(self, span: Span) -> Text {
+  is_one_day = @date_at(span.start) == @date_at(span.end)
+  end = if is_one_day { @show_time_of_day(span.end) } else { @show(span.end) }
+  "{@show(span.start)} to {end}"
+}
