@@ -1,0 +1,54 @@
+import ./counting { full }
+import ./lines { Invalid }
+
+const least = "currency: USD\nallowance: 72h\ndemurrage: 24,000 per day\n"
+
+test "every term is read" {
+  contract = read(
+    least + """
+      Despatch: 12,000 per day  # half of demurrage
+      zone: Europe/Amsterdam
+      turn time: 6h
+      early work: 50%
+      exception: Rain, 0%, until spent
+      exception: ship's  crane, 2/3, always, unless used
+      """
+  )
+
+  expect contract.currency == "USD"
+  expect contract.tariff
+    == Tariff { allowance: 72 * 60 * full, demurrage: 24_000, despatch: 12_000 }
+  expect contract.zone.show(0) == "1970-01-01 01:00"
+  expect contract.clock_start(100) == 460
+  expect contract.rules == Rules {
+    early_work: full / 2,
+    exceptions: [
+      Exception { cause: "rain", share: 0, lapses: true },
+      Exception { cause: "ship's crane", share: full * 2 / 3, lapses: false, unless_used: true },
+    ],
+  }
+}
+
+test "a missing or repeated term is refused" {
+  expect read("currency: USD\nallowance: 72h") fails invalid("there's no 'demurrage:' line")
+  expect read(least + "allowance: 2h") fails Invalid {
+    message: "'allowance' is given twice",
+    line_number: 4,
+  }
+}
+
+test "a line that can't be understood is refused, with its number" {
+  line = each(
+    "turn time 6h",
+    "turntime: 6h",
+    "turn time:",
+    "zone: Atlantis",
+    "exception: rain, 0%",
+    "exception: rain, 0%, sometimes",
+    "exception: rain, 0%, always, unless wet",
+    "exception: rain, 0%, always, unless used, really",
+    "exception: , 0%, always",
+    "exception: work, 0%, always",
+  )
+  expect read(least + line) fails Invalid { line_number: 4, .. }
+}
