@@ -42,7 +42,32 @@ pub fn Rules.base_share(self, facts: [Fact]) -> Share {
   if facts.has(:work) { @early_work } else { 0 }
 }
 
+// The share of a minute, as the proofs about whole accounts state it.
+pub spec fn lowest_share(rules: Rules, facts: [Fact], is_spent: Bool) -> Int {
+  is_running = not facts.has(:waiting)
+  base = if facts.has(:completed) {
+    0
+  } else if is_running {
+    full
+  } else if facts.has(:work) {
+    rules.early_work
+  } else {
+    0
+  }
+
+  lowest_of(base, rules.exceptions, facts, is_spent)
+}
+
+spec fn lowest_of(base: Int, exceptions: [Exception], facts: [Fact], is_spent: Bool) -> Int {
+  rule = exceptions.last() else return base
+  others = lowest_of(base, exceptions[..exceptions.size - 1], facts, is_spent)
+  is_in_force = (not rule.lapses or not is_spent) and (not rule.unless_used or not facts.has(:work))
+  if is_in_force and facts.has(:cause(rule.cause)) { min(others, rule.share) } else { others }
+}
+
 pub fn Rules.share(self, facts: [Fact], is_spent: Bool) -> Share {
+  claim result == lowest_share(self, facts, is_spent)
+
   // The minute counts at the lowest rate that applies.
   claim result <= @base_share(facts)
   claim every rule in @exceptions {
@@ -57,7 +82,9 @@ pub fn Rules.share(self, facts: [Fact], is_spent: Bool) -> Share {
   claim if facts.has(:completed) or (facts.has(:waiting) and not facts.has(:work)) { result == 0 }
 
   var lowest = @base_share(facts)
-  for rule in @exceptions {
+  for at, rule in @exceptions {
+    invariant lowest == lowest_of(@base_share(facts), @exceptions[..at], facts, is_spent)
+
     if rule.applies(facts, is_spent) { lowest = min(lowest, rule.share) }
   }
 
