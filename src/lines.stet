@@ -12,6 +12,8 @@ pub data Line {
 
 pub fn invalid(message: Str) -> Invalid { Invalid { message } }
 
+pub fn Line.invalid(self, message: Str) -> Invalid { Invalid { message, line_number: @number } }
+
 // Returns the lines that have more than a comment on them.
 pub fn split(text: Str) -> List<Line> {
   var found = List<Line>()

@@ -1,0 +1,83 @@
+// One side's timeline, which has a line such as "2027-03-02 10:00 to 14:00 rain" for each event.
+import ./contract { Contract }
+import ./counting { Fact }
+import ./lines { Invalid, Line, invalid }
+import ./local_time { PortZone, read_date }
+import ./minutes { Minute, Span, earliest, latest }
+import ./timeline { Mark }
+
+// What one line asserts. A notice asserts that the ship waits until the clock starts.
+pub data Entry { mark: Mark, line: Line }
+
+pub data Account { notice: Minute, completed: Minute, entries: List<Entry> }
+
+type Event = notice(Minute) | completed(Minute) | lasting(Mark)
+
+pub fn read(terms: Contract, text: Str) -> Account {
+  var notices = List<(Minute, Line)>(), completions = List<(Minute, Line)>()
+  var entries = List<Entry>()
+  lines.read_each(lines.split(text), line => match read_event(terms, line.content) {
+    :notice(at) => notices.push((at, line))
+    :completed(at) => completions.push((at, line))
+    :lasting(mark) => entries.push(Entry { mark, line })
+  })
+
+  // A notice that's given again doesn't put off the first.
+  (notice, notice_line) = notices.min_by(given => given.0) else fail invalid("there's no notice")
+  (completed, completed_line) = completions.first() else fail invalid("there's no 'completed' line")
+  if completions.get(1) is some((_, again)) { fail again.invalid("loading is completed twice") }
+  if completed < notice {
+    fail completed_line.invalid("loading is completed before the notice")
+  }
+
+  for entry in entries {
+    if entry.mark.fact is :work and entry.mark.span.end > completed {
+      fail entry.line.invalid("work goes on after loading is completed")
+    }
+  }
+
+  waiting = Mark { fact: :waiting, span: Span { start: earliest, end: terms.clock_start(notice) } }
+  over = Mark { fact: :completed, span: Span { start: completed, end: latest } }
+  entries.push(Entry { mark: waiting, line: notice_line })
+  entries.push(Entry { mark: over, line: completed_line })
+  Account { notice, completed, entries }
+}
+
+fn read_event(terms: Contract, content: Str) -> Event {
+  (start, end, words) = read_times(terms.zone, content.words().list())
+  name = lines.name(words.join(" "))
+  if name.is_empty() { fail invalid("the time has to be followed by what happened") }
+  if name is "notice" | "completed" {
+    if end is not none { fail invalid("'{name}' takes one time, and not a period") }
+    return if name == "notice" { :notice(start) } else { :completed(start) }
+  }
+
+  // A misspelled cause would silently count in full, so the contract has to name every one.
+  if name != "work" and not terms.has_cause(name) {
+    fail invalid("'{name}' isn't notice, work, completed or one of the contract's exceptions")
+  }
+
+  until = end else fail invalid("'{name}' needs an end, as in 2027-03-02 10:00 to 14:00 {name}")
+  if until <= start {
+    fail invalid("the end isn't after the start: does it need its own date?")
+  }
+
+  fact: Fact = if name == "work" { :work } else { :cause(name) }
+  :lasting(Mark { fact, span: Span { start, end: until } })
+}
+
+// Returns the start, the end if there is one, and the words that follow.
+fn read_times(zone: PortZone, words: [Str]) -> (Minute, Minute?, List<Text>) {
+  [first, second, ..] = words else fail invalid("expected a date, a time and what happened")
+  date = read_date(first)
+  start = zone.read(date, second)
+  (end, used): (Minute?, Int) = match words[2..] {
+    ["to", time, ..] if time.has(':') => (zone.read(date, time), 4)
+    ["to", end_date, time, ..] => (zone.read(read_date(end_date), time), 5)
+    else => (none, 2)
+  }
+
+  (start, end, words[used..].map(word => Text(word)))
+}
+
+pub fn Account.marks(self) -> List<Mark> { @entries.map(entry => entry.mark) }

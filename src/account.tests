@@ -1,0 +1,58 @@
+import ./contract
+
+fn read_with_rain(text: Str) -> Account {
+  terms = contract.read("""
+    currency: USD
+    allowance: 1h
+    demurrage: 1 per day
+    turn time: 1h
+    exception: heavy rain, 0%, always
+    """)
+  read(terms, text)
+}
+
+const least = "1970-01-01 08:00 notice\n1970-01-03 00:00 completed\n"
+
+test "events may come in any order, and the earliest notice starts the clock" {
+  found = read_with_rain(
+    least + """
+      1970-01-01 10:00 to 1970-01-02 01:00  Work
+      1970-01-01 09:00 to 24:00  heavy  rain  # deck log
+      1970-01-01 02:00 notice
+      """
+  )
+
+  expect found.notice == 120
+  expect found.marks() == [
+    Mark { fact: :work, span: Span { start: 600, end: 1500 } },
+    Mark { fact: :cause("heavy rain"), span: Span { start: 540, end: 1440 } },
+    Mark { fact: :waiting, span: Span { start: earliest, end: 180 } },
+    Mark { fact: :completed, span: Span { start: 2880, end: latest } },
+  ]
+}
+
+test "an account needs a notice, and a completion that follows it" {
+  expect read_with_rain("") fails invalid("there's no notice")
+  expect read_with_rain("1970-01-01 08:00 notice") fails invalid("there's no 'completed' line")
+  expect read_with_rain("1970-01-01 08:00 notice\n1970-01-01 07:59 completed") fails Invalid {
+    message: "loading is completed before the notice",
+    line_number: 2,
+  }
+}
+
+test "a line that can't be understood is refused, with its number" {
+  line = each(
+    "work",
+    "1970-01-01 10:00",
+    "1970-01-01 10:00 to",
+    "1970-01-01 10:00 to 11:00",
+    "1970-01-01 10:00 work",
+    "1970-01-01 10:00 to 10:00 work",
+    "1970-01-01 22:00 to 02:00 work",
+    "1970-01-01 10:00 to 11:00 rian",
+    "1970-01-01 10:00 to 11:00 notice",
+    "1970-01-02 10:00 to 1970-01-03 00:01 work",
+    "1970-01-04 00:00 completed",
+  )
+  expect read_with_rain(least + line) fails Invalid { line_number: 3, .. }
+}
