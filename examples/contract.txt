@@ -1,0 +1,10 @@
+# MV Northern Star, wheat from Rouen
+currency:   USD
+zone:       Europe/Paris
+allowance:  24,000 at 8,000 per day
+demurrage:  24,000 per day
+despatch:   12,000 per day
+turn time:  6h
+
+exception:  rain, 0%, until spent
+exception:  ship crane, 50%, always

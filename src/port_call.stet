@@ -1,0 +1,31 @@
+// A contract and the two accounts of one call, with what each account comes to.
+import ./account { Account }
+import ./clock { Ticks }
+import ./contract { Contract }
+import ./money { Money }
+import ./timeline { Side }
+
+pub data PortCall { contract: Contract, owner: Account, customer: Account }
+
+pub fn PortCall.account(self, side: Side) -> read Account {
+  if side is :owner { @owner } else { @customer }
+}
+
+pub fn PortCall.time_counted(self, side: Side) -> Ticks {
+  timeline.time_counted(@contract.rules, @contract.tariff.allowance, @account(side).marks())
+}
+
+pub fn PortCall.charge(self, side: Side) -> Money { @contract.tariff.charge(@time_counted(side)) }
+
+// It doesn't matter whose account it is, or what the other side says.
+pub proof fn identical_accounts_cost_the_same(
+  a: PortCall,
+  a_side: Side,
+  b: PortCall,
+  b_side: Side,
+) {
+  require identical(a.contract, b.contract)
+  require identical(a.account(a_side), b.account(b_side))
+
+  claim a.charge(a_side) == b.charge(b_side)
+}
