@@ -3,6 +3,7 @@ The two accounts
                    Owner                    Customer
 Notice given       2027-03-03 08:00         2027-03-03 11:00
 Clock starts       2027-03-03 14:00         2027-03-03 17:00
+Allowance spent    2027-03-06 18:30         2027-03-06 23:30
 Loading completed  2027-03-10 18:00         2027-03-10 18:00
 Time allowed       72h 00m                  72h 00m
 Time counted       167h 30m                 160h 30m
@@ -10,3 +11,25 @@ Balance            95h 30m over             88h 30m over
 Charge             USD 95,500.00 demurrage  USD 88,500.00 demurrage
 
 The two charges are USD 7,000.00 apart.
+
+Agreed periods
+==============
+Period                                 Length  Owner counts                  Customer counts
+2027-03-03 08:00 to 14:00              6h 00m  not started                   the same
+2027-03-03 17:00 to 2027-03-04 08:00  15h 00m  100% laytime                  the same
+2027-03-04 10:00 to 12:00              2h 00m  0% laytime, rain              the same
+2027-03-04 12:00 to 13:00              1h 00m  0% laytime, rain, ship crane  the same
+2027-03-04 13:00 to 16:00              3h 00m  50% laytime, ship crane       the same
+2027-03-04 16:00 to 2027-03-06 18:30  50h 30m  100% laytime                  the same
+2027-03-06 18:30 to 23:30              5h 00m  100% demurrage                100% laytime
+2027-03-06 23:30 to 2027-03-08 13:00  37h 30m  100% demurrage                the same
+2027-03-08 13:00 to 19:00              6h 00m  100% demurrage, despite rain  the same
+2027-03-08 19:00 to 2027-03-10 06:00  35h 00m  100% demurrage                the same
+2027-03-10 10:00 to 18:00              8h 00m  100% demurrage                the same
+
+Disputed periods
+================
+Period                     Length  Owner counts    Customer counts
+2027-03-03 14:00 to 17:00  3h 00m  100% laytime    not started
+2027-03-04 08:00 to 10:00  2h 00m  100% laytime    0% laytime, rain
+2027-03-10 06:00 to 10:00  4h 00m  100% demurrage  50% demurrage, ship crane

@@ -81,3 +81,13 @@ fn read_times(zone: PortZone, words: [Str]) -> (Minute, Minute?, List<Text>) {
 }
 
 pub fn Account.marks(self) -> List<Mark> { @entries.map(entry => entry.mark) }
+
+// The notice, or the first work if that came sooner.
+pub fn Account.began(self) -> Minute {
+  var first = @notice
+  for entry in @entries {
+    if entry.mark.fact is :work { first = min(first, entry.mark.span.start) }
+  }
+
+  first
+}

@@ -2,14 +2,25 @@
 import ./account { Account }
 import ./clock { Ticks }
 import ./contract { Contract }
+import ./minutes { Span }
 import ./money { Money }
-import ./timeline { Side }
+import ./timeline { Side, Slice }
 
 pub data PortCall { contract: Contract, owner: Account, customer: Account }
 
 pub fn PortCall.account(self, side: Side) -> read Account {
   if side is :owner { @owner } else { @customer }
 }
+
+// From the first notice or work in either account to the later completion.
+pub fn PortCall.extent(self) -> Span {
+  Span {
+    start: min(@owner.began(), @customer.began()),
+    end: max(@owner.completed, @customer.completed),
+  }
+}
+
+pub fn PortCall.slices(self) -> List<Slice> { timeline.cut(@owner.marks(), @customer.marks()) }
 
 pub fn PortCall.time_counted(self, side: Side) -> Ticks {
   timeline.time_counted(@contract.rules, @contract.tariff.allowance, @account(side).marks())

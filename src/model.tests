@@ -1,0 +1,118 @@
+// Generated port calls, and a slow model of the clock that shares no code with the real one.
+import ./account
+import ./contract
+import ./port_call { PortCall }
+
+// A generated call takes place in the first hour of 1970, so that its events often overlap.
+pub const horizon = 60
+
+pub type Time = Int where 0 <= it < 24
+pub type Kind = work | rain | crane | swell
+pub type Quarters = Int where 0 <= it <= 4
+
+pub data Event { kind: Kind, start: Time, extra: Time }
+pub data Story { notice: Time, lasted: Time, events: List<Event> }
+pub data Clause { kind: Kind, quarters: Quarters, lapses: Bool, unless_used: Bool }
+
+pub data Terms {
+  allowance: Time,
+  turn_time: Quarters,
+  early_work: Quarters,
+  despatch: Quarters,
+  clauses: List<Clause>,
+}
+
+pub fn Story.completed(self) -> Int { @notice + @lasted + 8 }
+
+// An account that has work after its completion is refused, so a story's work stops there.
+fn Story.end_of(self, event: Event) -> Int {
+  end = event.start + event.extra / 2 + 1
+  if event.kind is :work { min(end, @completed()) } else { end }
+}
+
+fn Terms.exceptions(self) -> List<Clause> { @clauses.filter(clause => clause.kind != :work) }
+
+// A minute on demurrage costs 4.00, so each quarter of one costs 1.00.
+fn Terms.text(self) -> Text {
+  var text = "currency: X\nallowance: {@allowance}m\nturn time: {@turn_time}m\n"
+  text.add("demurrage: 5760 per day\ndespatch: {1440 * @despatch} per day\n")
+  text.add("early work: {@early_work}/4\n")
+  for cause in ["rain", "crane", "swell"] { text.add("exception: {cause}, 100%, always\n") }
+  for clause in @exceptions() {
+    extent = if clause.lapses { "until spent" } else { "always" }
+    used = if clause.unless_used { ", unless used" } else { "" }
+    text.add("exception: {clause.kind.name}, {clause.quarters}/4, {extent}{used}\n")
+  }
+
+  text
+}
+
+fn at(minute: Int) -> Text { "1970-01-01 00:{minute.zero_pad(2)}" }
+
+fn Story.text(self) -> Text {
+  var text = "{at(@notice)} notice\n{at(@completed())} completed\n"
+  for event in @events {
+    end = @end_of(event)
+    if end > event.start {
+      text.add("{at(event.start)} to {at(end)} {event.kind.name}\n")
+    }
+  }
+
+  text
+}
+
+pub fn call_of(terms: Terms, owner: Story, customer: Story) -> PortCall {
+  read_call(terms.text(), owner.text(), customer.text())
+}
+
+pub fn read_call(contract_text: Str, owner: Str, customer: Str) -> PortCall {
+  terms = contract.read(contract_text)
+  PortCall {
+    contract: terms,
+    owner: account.read(terms, owner),
+    customer: account.read(terms, customer),
+  }
+}
+
+// For each minute, the names of all that the story says of it.
+pub fn Story.diary(self, terms: Terms) -> List<Set<Text>> {
+  List.filled_by(horizon, minute => {
+    var names = Set<Text>()
+    if minute < @notice + terms.turn_time { names.add("waiting") }
+    if minute >= @completed() { names.add("completed") }
+    for event in @events {
+      if event.start <= minute < @end_of(event) { names.add(event.kind.name) }
+    }
+
+    names
+  })
+}
+
+// The quarters that each minute adds to the clock.
+pub fn Terms.quarters(self, diary: [Set<Text>]) -> List<Int> {
+  var added = List<Int>(), total = 0
+  for names in diary {
+    var rate: Int = 4
+    if names.has("waiting") {
+      rate = if names.has("work") { @early_work } else { 0 }
+    }
+
+    if names.has("completed") { rate = 0 }
+    for clause in @clauses {
+      if clause.kind == :work or not names.has(clause.kind.name) { continue }
+      if clause.lapses and total >= @allowance * 4 { continue }
+      if clause.unless_used and names.has("work") { continue }
+      rate = min(rate, clause.quarters)
+    }
+
+    added.push(rate)
+    total += rate
+  }
+
+  added
+}
+
+pub fn Terms.cents(self, diary: [Set<Text>]) -> Int {
+  over = @quarters(diary).sum() - @allowance * 4
+  over * if over > 0 { 100 } else { 25 * @despatch }
+}
