@@ -29,7 +29,29 @@ Period                                 Length  Owner counts                  Cus
 
 Disputed periods
 ================
-Period                     Length  Owner counts    Customer counts
-2027-03-03 14:00 to 17:00  3h 00m  100% laytime    not started
-2027-03-04 08:00 to 10:00  2h 00m  100% laytime    0% laytime, rain
-2027-03-10 06:00 to 10:00  4h 00m  100% demurrage  50% demurrage, ship crane
+Period                     Length  Owner counts    Customer counts            At issue
+2027-03-03 14:00 to 17:00  3h 00m  100% laytime    not started                point 1
+2027-03-04 08:00 to 10:00  2h 00m  100% laytime    0% laytime, rain           point 2
+2027-03-10 06:00 to 10:00  4h 00m  100% demurrage  50% demurrage, ship crane  point 3
+
+Points in dispute
+=================
+Each value is for conceding that point alone, with the rest of that side's account kept.
+
+1. The customer says that the clock hadn't started, 2027-03-03 14:00 to 17:00 (3h 00m)
+   Owner, line 2:             2027-03-03 08:00 notice # by email
+   Customer, line 2:          2027-03-03 11:00 notice # when the holds were passed
+   If the owner concedes:     USD 3,000.00 to the customer, making it USD 92,500.00 demurrage
+   If the customer concedes:  USD 3,000.00 to the owner, making it USD 91,500.00 demurrage
+
+2. Only the customer records rain, 2027-03-04 08:00 to 10:00 (2h 00m)
+   Owner, line 4:             2027-03-04 10:00 to 13:00 rain # deck log, page 12
+   Customer, line 4:          2027-03-04 08:00 to 13:00 rain # port weather station
+   If the owner concedes:     USD 2,000.00 to the customer, making it USD 93,500.00 demurrage
+   If the customer concedes:  USD 2,000.00 to the owner, making it USD 90,500.00 demurrage
+
+3. Only the customer records ship crane, 2027-03-10 06:00 to 10:00 (4h 00m)
+   Owner:                     no matching event
+   Customer, line 8:          2027-03-10 06:00 to 10:00 ship crane
+   If the owner concedes:     USD 2,000.00 to the customer, making it USD 93,500.00 demurrage
+   If the customer concedes:  USD 2,000.00 to the owner, making it USD 90,500.00 demurrage

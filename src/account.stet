@@ -91,3 +91,9 @@ pub fn Account.began(self) -> Minute {
 
   first
 }
+
+// The lines that assert this fact during the span, or right beside it.
+pub fn Account.lines_about(self, fact: Fact, span: Span) -> List<Line> {
+  touching = @entries.filter(entry => entry.mark.fact == fact and entry.mark.span.touches(span))
+  touching.map(entry => entry.line)
+}

@@ -7,12 +7,14 @@ pub data Invalid { message: Text, line_number: Int? = none }
 pub data Line {
   number: Int,
   content: Text,  // This has no comment, and a single space between its words.
-  source: Text,   // This is the line as it was written, for quoting in the report.
+  source: Text,   // This keeps the comment, for quoting in the report.
 }
 
 pub fn invalid(message: Str) -> Invalid { Invalid { message } }
 
 pub fn Line.invalid(self, message: Str) -> Invalid { Invalid { message, line_number: @number } }
+
+fn tidy(text: Str) -> Text { unicode.words(text).list().join(" ") }
 
 // Returns the lines that have more than a comment on them.
 pub fn split(text: Str) -> List<Line> {
@@ -24,9 +26,9 @@ pub fn split(text: Str) -> List<Line> {
       .replace("\r", "\n")
       .lines() {
     (before_comment, _) = line.cut('#')
-    content = unicode.words(before_comment).list().join(" ")
+    content = tidy(before_comment)
     if content.is_empty() { continue }
-    found.push(Line { number: index + 1, content, source: unicode.trim(line) })
+    found.push(Line { number: index + 1, content, source: tidy(line) })
   }
 
   found
@@ -42,4 +44,4 @@ pub fn read_each(lines: [Line], handle: fn(Line) fails Invalid) {
 pub fn name(text: Str) -> Text { unicode.name_key(text) }
 
 expect split("\u{feff}# top\r\n\r a \t b # c\n")
-  == [Line { number: 3, content: "a b", source: "a \t b # c" }]
+  == [Line { number: 3, content: "a b", source: "a b # c" }]

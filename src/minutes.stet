@@ -18,5 +18,10 @@ pub fn Span.length(self) -> Length { @end - @start }
 
 pub fn Span.covers(self, minute: Int) -> Bool { @start <= minute < @end }
 
+pub fn Span.overlaps(self, other: Span) -> Bool { @start < other.end and other.start < @end }
+
+// True if the spans overlap, or one ends where the other starts.
+pub fn Span.touches(self, other: Span) -> Bool { @start <= other.end and other.start <= @end }
+
 expect Span { start: 10, end: 20 }.covers(10)
 expect not Span { start: 10, end: 20 }.covers(20)

@@ -1,6 +1,8 @@
 // Generated port calls, and a slow model of the clock that shares no code with the real one.
 import ./account
 import ./contract
+import ./counting { Fact }
+import ./disputes { Point }
 import ./port_call { PortCall }
 
 // A generated call takes place in the first hour of 1970, so that its events often overlap.
@@ -115,4 +117,27 @@ pub fn Terms.quarters(self, diary: [Set<Text>]) -> List<Int> {
 pub fn Terms.cents(self, diary: [Set<Text>]) -> Int {
   over = @quarters(diary).sum() - @allowance * 4
   over * if over > 0 { 100 } else { 25 * @despatch }
+}
+
+pub fn name_of(fact: Fact) -> Text {
+  match fact {
+    :waiting => "waiting"
+    :completed => "completed"
+    :work => "work"
+    :cause(name) => name
+  }
+}
+
+// One side's diary, after it has copied what the other's says about these points.
+pub fn diary_after(own: [Set<Text>], other: [Set<Text>], conceded: [Point]) -> List<Set<Text>> {
+  var diary = copy own
+  for point in conceded {
+    name = name_of(point.fact)
+    for minute in point.span.start..point.span.end {
+      _ = diary[minute].swap_remove(name)
+      if other[minute].has(name) { diary[minute].add(name) }
+    }
+  }
+
+  diary
 }

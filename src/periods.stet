@@ -23,6 +23,13 @@ pub data Period { span: Span, owner: Status, customer: Status }
 // The sides agree about a period if it adds the same to both clocks, even for different reasons.
 pub fn Period.is_agreed(self) -> Bool { @owner.share() == @customer.share() }
 
+// The clocks can then differ even if the facts are agreed.
+pub fn Period.is_spent_on_one_side(self) -> Bool {
+  @owner is :counting(owner)
+    and @customer is :counting(customer)
+    and owner.is_spent != customer.is_spent
+}
+
 fn status(rules: Rules, facts: [Fact], is_spent: Bool) -> Status {
   claim result.share() == rules.share(facts, is_spent)
 

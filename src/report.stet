@@ -1,6 +1,7 @@
 // The report that's printed.
 import printf
 import unicode
+import ./disputes { Concession, Disputes, Point }
 import ./minutes
 import ./money { Money }
 import ./periods { Period, Status }
@@ -10,13 +11,14 @@ import ./timeline { Side }
 
 pub fn write(call: PortCall) -> Text {
   all_periods = periods.divide(call)
+  agreed = all_periods.filter(period => period.is_agreed())
+  disputed = all_periods.filter(period => not period.is_agreed())
+  found = Disputes(call)
   sections = [
     summary(call),
-    section("Agreed periods", period_table(call, all_periods.filter(period => period.is_agreed()))),
-    section(
-      "Disputed periods",
-      period_table(call, all_periods.filter(period => not period.is_agreed())),
-    ),
+    section("Agreed periods", agreed_table(call, agreed)),
+    section("Disputed periods", disputed_table(call, disputed, found.points)),
+    section("Points in dispute", point_list(call, found)),
   ]
 
   sections.join("\n")
@@ -81,17 +83,110 @@ fn show_status(status: Status) -> Text {
   parts.join(", ")
 }
 
-fn period_table(call: PortCall, shown: [Period]) -> Text {
-  if shown.is_empty() { return "None.\n" }
-  var rows: List<List<Text>> = [["Period", "Length", "Owner counts", "Customer counts"]]
-  for period in shown {
-    rows.push([
-      call.contract.zone.show_span(period.span),
-      show_length(period.span.length()),
-      show_status(period.owner),
-      if period.customer == period.owner { "the same" } else { show_status(period.customer) },
-    ])
+fn period_cells(call: PortCall, period: Period) -> List<Text> {
+  [
+    call.contract.zone.show_span(period.span),
+    show_length(period.span.length()),
+    show_status(period.owner),
+    if period.customer == period.owner { "the same" } else { show_status(period.customer) },
+  ]
+}
+
+const period_headings: List<Text> = ["Period", "Length", "Owner counts", "Customer counts"]
+
+fn period_table(headings: List<Text>, take rows: List<List<Text>>) -> Text {
+  if rows.is_empty() { return "None.\n" }
+  rows.insert(0, headings)
+  unicode.format_table(rows, [:left, :right])
+}
+
+fn agreed_table(call: PortCall, agreed: [Period]) -> Text {
+  period_table(period_headings, agreed.map(period => period_cells(call, period)))
+}
+
+fn disputed_table(call: PortCall, disputed: [Period], points: [Point]) -> Text {
+  rows = disputed.map(period => {
+    var during = List<Size>(), issues = List<Text>()
+    for index, point in points {
+      if point.span.overlaps(period.span) { during.push(index) }
+    }
+
+    if not during.is_empty() { issues.push(name_points(during)) }
+    if period.is_spent_on_one_side() { issues.push("whether the allowance is spent") }
+    period_cells(call, period) + [issues.join("; ")]
+  })
+
+  period_table(period_headings + ["At issue"], rows)
+}
+
+// Names points as the reader knows them, as in "points 1, 2 and 5".
+fn name_points(indexes: [Size]) -> Text {
+  numbers = indexes.map(index => "{index + 1}")
+  if numbers is [only] { return "point {only}" }
+  "points {numbers[..numbers.size - 1].join(", ")} and {numbers[numbers.size - 1]}"
+}
+
+fn point_list(call: PortCall, found: Disputes) -> Text {
+  if found.points.is_empty() { return "None.\n" }
+  singly: List<List<Size>> = List.filled_by(found.points.size, index => [index])
+  by_owner = found.price(:owner, singly)
+  by_customer = found.price(:customer, singly)
+
+  var blocks: List<Text> = [
+    "Each value is for conceding that point alone, with the rest of that side's account kept.\n",
+  ]
+  for index, point in found.points {
+    rows = evidence(call, point) + concession_rows(call, by_owner[index], by_customer[index])
+    blocks.push("{index + 1}. {heading(call, point)}\n{indented(rows)}")
   }
 
-  unicode.format_table(rows, [:left, :right])
+  blocks.join("\n")
+}
+
+fn indented(rows: [List<Text>]) -> Text {
+  unicode.format_table(rows, []).lines().map(line => "   {line}\n").join("")
+}
+
+fn heading(call: PortCall, point: Point) -> Text {
+  side = point.asserted_by.name
+  subject = match point.fact {
+    :waiting => "The {side} says that the clock hadn't started"
+    :completed => "The {side} says that loading was over"
+    :work => "Only the {side} records work"
+    :cause(name) => "Only the {side} records {printf.replace_control_chars(name)}"
+  }
+
+  "{subject}, {call.contract.zone.show_span(point.span)} ({show_length(point.span.length())})"
+}
+
+// Quotes the events that the point pairs, one account after the other.
+fn evidence(call: PortCall, point: Point) -> List<List<Text>> {
+  var rows = List<List<Text>>()
+  for side in Side.all {
+    quoted = call.account(side).lines_about(point.fact, point.span)
+    if quoted.is_empty() { rows.push(["{side.title}:", "no matching event"]) }
+    for line in quoted {
+      rows.push(["{side.title}, line {line.number}:", line.source])
+    }
+  }
+
+  rows
+}
+
+fn concession_rows(
+  call: PortCall,
+  by_owner: Concession,
+  by_customer: Concession,
+) -> List<List<Text>> {
+  [
+    ["If the owner concedes:", show_concession(call, by_owner)],
+    ["If the customer concedes:", show_concession(call, by_customer)],
+  ]
+}
+
+fn show_concession(call: PortCall, concession: Concession) -> Text {
+  change = concession.after - concession.before
+  if change == 0 { return "no change" }
+  gainer: Side = if change > 0 { :owner } else { :customer }
+  "{amount(call, change.abs())} to the {gainer.name}, making it {show_charge(call, concession.after)}"
 }

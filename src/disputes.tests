@@ -1,0 +1,58 @@
+import ./model { Story, Terms, call_of, diary_after, horizon, name_of, read_call }
+
+fn points_between(owner: Str, customer: Str) -> List<(Side, Int, Int)> {
+  terms = "currency: X\nallowance: 1h\ndemurrage: 1 per day\nexception: rain, 0%, always"
+  ends = "1970-01-01 00:00 notice\n1970-01-02 00:00 completed\n"
+  rain_lines = [owner, customer].map(
+    times => times.split(',').map(span => "1970-01-01 {span} rain").join("\n")
+  )
+  points = Disputes(read_call(terms, ends + rain_lines[0], ends + rain_lines[1])).points
+  points.map(point => (point.asserted_by, point.span.start / 60, point.span.end / 60))
+}
+
+test "each disputed end of an event is its own point" {
+  expect points_between("10:00 to 12:00", "09:00 to 13:00")
+    == [(:customer, 9, 10), (:customer, 12, 13)]
+  expect points_between("10:00 to 11:00", "11:00 to 12:00")
+    == [(:owner, 10, 11), (:customer, 11, 12)]
+}
+
+test "how an event is divided among lines is no dispute" {
+  expect points_between("10:00 to 14:00", "12:00 to 14:00,10:00 to 12:00,11:00 to 13:00").is_empty()
+}
+
+test "every difference is in exactly one point" (terms: Terms, owner: Story, customer: Story) {
+  points = Disputes(call_of(terms, owner, customer)).points
+  owner_says = owner.diary(terms)
+  customer_says = customer.diary(terms)
+  for minute in 0..horizon {
+    found = points.filter(point => point.span.covers(minute)).map(point => name_of(point.fact))
+    only_owner = owner_says[minute].difference(customer_says[minute])
+    only_customer = customer_says[minute].difference(owner_says[minute])
+    expect found.sorted() == (only_owner.keys() + only_customer.keys()).sorted()
+  }
+}
+
+test "a concession is worth what the model says" (
+  terms: Terms,
+  owner: Story,
+  customer: Story,
+  side: Side,
+) {
+  disputes = Disputes(call_of(terms, owner, customer))
+  own = (if side is :owner { owner } else { customer }).diary(terms)
+  other = (if side is :owner { customer } else { owner }).diary(terms)
+  indexes: List<Size> = List.filled_by(disputes.points.size, index => index)
+  var sets: List<List<Size>> = indexes.map(index => [index])
+  sets.push(indexes)
+
+  priced = disputes.price(side, sets)
+  for at, conceded in sets {
+    taken = conceded.map(index => disputes.points[index])
+    expect priced[at].before.units == terms.cents(own)
+    expect priced[at].after.units == terms.cents(diary_after(own, other, taken))
+  }
+
+  // Conceding everything arrives at the other side's charge.
+  expect priced[sets.size - 1].after.units == terms.cents(other)
+}
