@@ -1,8 +1,7 @@
 // Divides the call into periods, and says how each side's clock treats each one.
 import ./counting { Fact, Rules, Share, full }
-import ./minutes { Minute, Span, latest }
+import ./minutes { Span }
 import ./port_call { PortCall }
-import ./timeline { Side, Slice }
 
 pub data Counting {
   share: Share,
@@ -48,19 +47,6 @@ fn status(rules: Rules, facts: [Fact], is_spent: Bool) -> Status {
   })
 }
 
-// The first minute that begins with no allowance left, or `latest` if some is always left.
-pub fn spent_at(call: PortCall, slices: [Slice], side: Side) -> Minute {
-  allowance = call.contract.tariff.allowance
-  var counted = 0
-  for at, stretch in timeline.stretches(call.contract.rules, slices, side) {
-    on_laytime = stretch.laytime_minutes(allowance, counted)
-    if on_laytime < stretch.length { return slices[at].span.start + on_laytime }
-    counted = stretch.advance(allowance, counted)
-  }
-
-  latest
-}
-
 // The periods run from `start` to `end`, with no gap and no overlap.
 spec fn tiles(periods: [Period], start: Int, end: Int) -> Bool {
   if periods.size == 0 { return start == end }
@@ -75,8 +61,8 @@ pub fn divide(call: PortCall) -> List<Period> {
   rules = call.contract.rules
   extent = call.extent()
   slices = call.slices()
-  owner_spent = spent_at(call, slices, :owner)
-  customer_spent = spent_at(call, slices, :customer)
+  owner_spent = call.spent_at(:owner)
+  customer_spent = call.spent_at(:customer)
 
   var periods = List<Period>(), start = extent.start, at = 0
   while start < extent.end {

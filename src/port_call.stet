@@ -2,7 +2,7 @@
 import ./account { Account }
 import ./clock { Ticks }
 import ./contract { Contract }
-import ./minutes { Span }
+import ./minutes { Minute, Span }
 import ./money { Money }
 import ./timeline { Side, Slice }
 
@@ -24,6 +24,12 @@ pub fn PortCall.slices(self) -> List<Slice> { timeline.cut(@owner.marks(), @cust
 
 pub fn PortCall.time_counted(self, side: Side) -> Ticks {
   timeline.time_counted(@contract.rules, @contract.tariff.allowance, @account(side).marks())
+}
+
+pub fn PortCall.spent_at(self, side: Side) -> Minute {
+  slices = @slices()
+  runs = timeline.stretches(@contract.rules, slices, side)
+  timeline.spent_at(@contract.tariff.allowance, slices, runs)
 }
 
 pub fn PortCall.charge(self, side: Side) -> Money { @contract.tariff.charge(@time_counted(side)) }

@@ -60,7 +60,7 @@ fn summary(call: PortCall) -> Text {
 }
 
 fn show_spent(call: PortCall, side: Side) -> Text {
-  match periods.spent_at(call, call.slices(), side) {
+  match call.spent_at(side) {
     minutes.earliest => "from the start"
     minutes.latest => "never"
     minute => call.contract.zone.show(minute)

@@ -95,6 +95,18 @@ pub fn stretches(rules: Rules, slices: [Slice], side: Side) -> List<Stretch> {
   slices.map(slice => Stretch(rules, slice.facts(side), slice.span.length()))
 }
 
+// The first minute that begins with no allowance left, or `latest` if some is always left.
+pub fn spent_at(allowance: Ticks, slices: [Slice], runs: [Stretch]) -> Minute {
+  var counted = 0
+  for at, stretch in runs {
+    on_laytime = stretch.laytime_minutes(allowance, counted)
+    if on_laytime < stretch.length { return slices[at].span.start + on_laytime }
+    counted = stretch.advance(allowance, counted)
+  }
+
+  latest
+}
+
 // What an account means: the clock at `end`, when each earlier minute has added its one share.
 pub spec fn minute_by_minute(rules: Rules, allowance: Int, marks: [Mark], end: Int) -> Int {
   decreases max(end - earliest, 0)

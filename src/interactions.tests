@@ -1,0 +1,102 @@
+import ./model { Story, Terms, call_of, diary_after, read_call }
+
+// Each event is written as "10:00 to 12:00 rain", on the one day of the call.
+fn groups_for(allowance: Str, owner: [Str], customer: [Str]) -> List<List<Size>> {
+  terms = """
+    currency: X
+    allowance: {allowance}
+    demurrage: 1000 per day
+    exception: rain, 0%, until spent
+    exception: crane, 0%, always
+    exception: strike, 0%, always
+    exception: fog, 0%, always
+    """
+  find(Disputes(read_call(terms, day_of(owner), day_of(customer)))).map(group => group.points)
+}
+
+fn day_of(events: [Str]) -> Text {
+  lines = events.map(event => "1970-01-01 {event}\n").join("")
+  "1970-01-01 00:00 notice\n1970-01-01 20:00 completed\n{lines}"
+}
+
+test "separate stoppages don't affect each other, though each is rounded" {
+  expect groups_for("5h", [], ["01:00 to 01:01 rain", "03:00 to 03:01 crane"]).is_empty()
+}
+
+test "stoppages that overlap affect each other" {
+  expect groups_for("5h", [], ["01:00 to 03:00 rain", "02:00 to 04:00 crane"]) == [[0, 1]]
+}
+
+test "three stoppages at once are flagged, though no pair shows it from the customer's account" {
+  customer = ["01:00 to 02:00 crane", "01:00 to 02:00 strike", "01:00 to 02:00 fog"]
+  expect groups_for("5h", [], customer) == [[0, 1, 2]]
+}
+
+test "an early point decides whether later rain falls on demurrage" {
+  customer = ["01:00 to 03:00 crane", "06:00 to 08:00 rain", "15:00 to 16:00 crane"]
+  expect groups_for("5h", [], customer) == [[0, 1]]
+}
+
+test "two points can move the end of the allowance past agreed rain only together" {
+  rain = "06:30 to 09:00 rain"
+  expect groups_for("5h", [rain], [rain, "01:00 to 02:00 crane", "03:00 to 04:00 crane"])
+    == [[0, 1]]
+}
+
+test "two points can't both wipe out the same demurrage" {
+  expect groups_for("19h", [], ["01:00 to 02:00 crane", "03:00 to 04:00 crane"]) == [[0, 1]]
+}
+
+// Tries every settlement of all the points on the model.
+fn model_links(terms: Terms, owner: Story, customer: Story, points: [Point]) -> List<(Size, Size)> {
+  own = owner.diary(terms)
+  other = customer.diary(terms)
+  cents = List.filled_by(1 << points.size, choice => {
+    var conceded = List<Point>()
+    for bit, point in points {
+      if ((choice >> bit) & 1) == 1 { conceded.push(point) }
+    }
+
+    terms.cents(diary_after(own, other, conceded))
+  })
+
+  var links = Set<(Size, Size)>()
+  for choice in 0..cents.size {
+    for a in 0..points.size {
+      for b in 0..points.size {
+        value = cents[choice ^ (1 << a)] - cents[choice]
+        value_after_b = cents[choice ^ (1 << a) ^ (1 << b)] - cents[choice ^ (1 << b)]
+        if a != b and value != value_after_b { links.add((a, b)) }
+      }
+    }
+  }
+
+  links.keys().sorted()
+}
+
+// The accounts share most events, and differ in up to three, which keeps the model's search short.
+test "the flags are the model's, and a set that's too large to try misses none" (
+  terms: Terms,
+  shared: Story,
+  notice_delay: model.Quarters,
+  lasted_less: model.Quarters,
+  owner_only: model.Event?,
+  customer_only: (model.Event?, model.Event?),
+) {
+  var owner = copy shared, customer = copy shared
+  customer.notice = min(shared.notice + notice_delay, 23)
+  customer.lasted = max(shared.lasted - lasted_less, 0)
+  if owner_only is some(event) { owner.events.push(event) }
+  if customer_only.0 is some(event) { customer.events.push(event) }
+  if customer_only.1 is some(event) { customer.events.push(event) }
+
+  disputes = Disputes(call_of(terms, owner, customer))
+  expected = model_links(terms, owner, customer, disputes.points)
+  tried = find(disputes).flat_map(group => group.links else panic("there are few points"))
+  expect tried.sorted() == expected
+
+  untried = find(disputes, limit: 1)
+  for (a, b) in expected {
+    expect untried.any(group => group.points.has(a) and group.points.has(b))
+  }
+}
