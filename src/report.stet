@@ -2,6 +2,7 @@
 import printf
 import unicode
 import ./disputes { Concession, Disputes, Point }
+import ./interactions { Group }
 import ./minutes
 import ./money { Money }
 import ./periods { Period, Status }
@@ -14,12 +15,16 @@ pub fn write(call: PortCall) -> Text {
   agreed = all_periods.filter(period => period.is_agreed())
   disputed = all_periods.filter(period => not period.is_agreed())
   found = Disputes(call)
-  sections = [
+  groups = interactions.find(found)
+  var sections: List<Text> = [
     summary(call),
     section("Agreed periods", agreed_table(call, agreed)),
     section("Disputed periods", disputed_table(call, disputed, found.points)),
-    section("Points in dispute", point_list(call, found)),
+    section("Points in dispute", point_list(call, found, groups)),
   ]
+  if not groups.is_empty() {
+    sections.push(section("Points that affect each other", group_list(call, found, groups)))
+  }
 
   sections.join("\n")
 }
@@ -126,7 +131,7 @@ fn name_points(indexes: [Size]) -> Text {
   "points {numbers[..numbers.size - 1].join(", ")} and {numbers[numbers.size - 1]}"
 }
 
-fn point_list(call: PortCall, found: Disputes) -> Text {
+fn point_list(call: PortCall, found: Disputes, groups: [Group]) -> Text {
   if found.points.is_empty() { return "None.\n" }
   singly: List<List<Size>> = List.filled_by(found.points.size, index => [index])
   by_owner = found.price(:owner, singly)
@@ -136,7 +141,9 @@ fn point_list(call: PortCall, found: Disputes) -> Text {
     "Each value is for conceding that point alone, with the rest of that side's account kept.\n",
   ]
   for index, point in found.points {
-    rows = evidence(call, point) + concession_rows(call, by_owner[index], by_customer[index])
+    var rows = evidence(call, point)
+    rows.append(concession_rows(call, by_owner[index], by_customer[index]))
+    if flag(groups, index) is some(warning) { rows.push(["DON'T ADD:", warning]) }
     blocks.push("{index + 1}. {heading(call, point)}\n{indented(rows)}")
   }
 
@@ -189,4 +196,33 @@ fn show_concession(call: PortCall, concession: Concession) -> Text {
   if change == 0 { return "no change" }
   gainer: Side = if change > 0 { :owner } else { :customer }
   "{amount(call, change.abs())} to the {gainer.name}, making it {show_charge(call, concession.after)}"
+}
+
+fn flag(groups: [Group], point: Size) -> Text? {
+  at = try groups.find_where(group => group.points.has(point))
+  links = groups[at].links else return "its value may depend on other points in group {at + 1}"
+  others = links.filter(((from, _)) => from == point).map(((_, to)) => to)
+  "its value depends on {name_points(others)} (group {at + 1})"
+}
+
+// A group is priced by running the clock again, and never from the values of its points.
+fn group_list(call: PortCall, found: Disputes, groups: [Group]) -> Text {
+  sets = groups.map(group => group.points)
+  by_owner = found.price(:owner, sets)
+  by_customer = found.price(:customer, sets)
+
+  var blocks: List<Text> = [
+    "The separate values of these points must not be added up. Each figure here comes from\n"
+      + "running the clock again, with the whole group conceded at once.\n",
+  ]
+  for at, group in groups {
+    var title = "Group {at + 1}: {name_points(group.points)}"
+    if group.links is none {
+      title.add("\n   These may affect each other. They're too many to try every combination.")
+    }
+
+    blocks.push("{title}\n{indented(concession_rows(call, by_owner[at], by_customer[at]))}")
+  }
+
+  blocks.join("\n")
 }

@@ -1,0 +1,53 @@
+import ./model { read_call }
+
+const terms = """
+  currency: EUR
+  allowance: 1h
+  demurrage: 2400 per day
+  exception: crane, 0%, always
+  exception: strike, 0%, always
+  """
+
+const bare = "2027-03-01 00:00 notice\n2027-03-01 23:00 completed\n"
+
+fn with_stoppages(stoppages: Str) -> Text { write(read_call(terms, bare, bare + stoppages)) }
+
+test "points that overlap are flagged and priced together, and their sum appears nowhere" {
+  text = with_stoppages("2027-03-01 02:00 to 05:00 crane\n2027-03-01 03:00 to 07:00 strike")
+  expect text.contains("EUR 300.00 to the customer") and text.contains("EUR 400.00 to the customer")
+  expect text.contains("DON'T ADD:                 its value depends on point 2 (group 1)\n")
+  expect text.contains("DON'T ADD:                 its value depends on point 1 (group 1)\n")
+  expect not text.contains("EUR 700.00")
+  expect text.ends_with("""
+    Group 1: points 1 and 2
+       If the owner concedes:     EUR 500.00 to the customer, making it EUR 1,700.00 demurrage
+       If the customer concedes:  EUR 500.00 to the owner, making it EUR 2,200.00 demurrage
+
+    """)
+}
+
+test "points that stand alone aren't flagged" {
+  text = with_stoppages("2027-03-01 02:00 to 03:00 crane\n2027-03-01 03:00 to 07:00 strike")
+  expect not text.contains("DON'T ADD") and not text.contains("Group")
+}
+
+test "every point is flagged in a set that's too large to try" {
+  var stoppages = "2027-03-01 02:00 to 20:00 strike\n"
+  for hour in 0..interactions.most_tried {
+    stoppages.add("2027-03-01 {(hour + 3).zero_pad(2)}:00 to {(hour + 3).zero_pad(2)}:30 crane\n")
+  }
+
+  text = with_stoppages(stoppages)
+  expect text.count("may depend on other points in group 1") == interactions.most_tried + 1
+  expect text.contains("They're too many to try every combination.")
+}
+
+test "identical accounts have nothing in dispute" {
+  expect with_stoppages("").ends_with(
+    "Disputed periods\n================\nNone.\n\nPoints in dispute\n=================\nNone.\n"
+  )
+}
+
+test "a quoted line can't send control characters to the terminal" {
+  expect not with_stoppages("2027-03-01 02:00 to 03:00 crane # \u{1b}[2J").contains("\u{1b}")
+}
