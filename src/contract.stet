@@ -1,10 +1,13 @@
 // The contract's file, which has a line such as "allowance: 72h" for each term.
+import time
+import ./calendar { Weekly }
 import ./counting { Exception, Rules }
 import ./lines { Line, invalid }
 import ./local_time { PortZone }
-import ./minutes { Length, Minute }
+import ./minutes { Length, Minute, Span }
 import ./money { Tariff }
 import ./quantities
+import ./timeline { Mark }
 
 pub data Contract {
   currency: Text = "",
@@ -12,7 +15,11 @@ pub data Contract {
   rules: Rules = Rules {},
   turn_time: Length = 0,
   zone: PortZone = PortZone.fixed(),
+  weekly: List<(Text, Weekly)> = [],  // Each is a cause, and when it recurs.
+  holidays: List<time.Date> = [],
 }
+
+const holiday_cause = "holiday"
 
 type Occurs = once | at_most_once | any_number
 
@@ -25,6 +32,8 @@ table Term   | key: Str     | occurs: Occurs {
   turn_time  | "turn time"  | :at_most_once
   early_work | "early work" | :at_most_once
   exception  | "exception"  | :any_number
+  weekly     | "weekly"     | :any_number
+  holiday    | "holiday"    | :any_number
 }
 
 pub fn read(text: Str) -> Contract {
@@ -39,6 +48,13 @@ pub fn read(text: Str) -> Contract {
 
   for term in Term.all {
     if term.occurs == :once and not seen.has(term) { fail invalid("there's no '{term.key}:' line") }
+  }
+
+  // As in an account, a misspelled cause would otherwise count in full.
+  var causes = contract.weekly.map(((cause, _)) => cause)
+  if not contract.holidays.is_empty() { causes.push(holiday_cause) }
+  for cause in causes {
+    if not contract.has_cause(cause) { fail invalid("there's no 'exception:' line for '{cause}'") }
   }
 
   contract
@@ -66,6 +82,12 @@ fn Contract.set(edit self, term: Term, value: Str) {
     :turn_time => @turn_time = quantities.read_length(value)
     :early_work => @rules.early_work = quantities.read_share(value)
     :exception => @rules.exceptions.push(read_exception(value))
+    :holiday => @holidays.push(local_time.read_date(value))
+    :weekly => {
+      (cause, some(times)) = value.cut(',')
+        else fail invalid("expected a cause and its times, as in 'weekend, Sat 12:00 to Mon 08:00'")
+      @weekly.push((lines.name(cause), calendar.read_weekly(times)))
+    }
   }
 }
 
@@ -96,3 +118,17 @@ pub fn Contract.has_cause(self, name: Str) -> Bool {
 
 // When a notice of readiness starts the clock.
 pub fn Contract.clock_start(self, notice: Minute) -> Minute { notice + @turn_time }
+
+// What the contract's calendar adds to both accounts. It may reach beyond `extent`.
+pub fn Contract.marks(self, extent: Span) -> List<Mark> {
+  var found = @holidays.map(date => Mark {
+    fact: :cause(holiday_cause),
+    span: calendar.whole_day(@zone, date),
+  })
+
+  for (cause, times) in @weekly {
+    for span in times.spans(@zone, extent) { found.push(Mark { fact: :cause(cause), span }) }
+  }
+
+  found
+}

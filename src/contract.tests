@@ -49,6 +49,17 @@ test "a line that can't be understood is refused, with its number" {
     "exception: rain, 0%, always, unless used, really",
     "exception: , 0%, always",
     "exception: work, 0%, always",
+    "weekly: Sat 12:00 to Mon 08:00",
+    "holiday: Easter",
   )
   expect read(least + line) fails Invalid { line_number: 4, .. }
+}
+
+test "a cause in the calendar needs its exception" {
+  expect read(least + "holiday: 2027-03-29") fails invalid(
+    "there's no 'exception:' line for 'holiday'"
+  )
+  expect read(least + "weekly: sunday, Sun 00:00 to 24:00") fails invalid(
+    "there's no 'exception:' line for 'sunday'"
+  )
 }

@@ -37,14 +37,34 @@ fn read_time_of_day(word: Str) -> time.TimeOfDay {
   fail invalid("'{word}' isn't a time, such as 08:30")
 }
 
-fn day_after(date: time.Date) -> time.Date {
-  date.plus_days(1) else panic("the years that are read end long before the calendar does")
+// Minutes after midnight on the port's clocks.
+pub type WallTime = Int where 0 <= it <= minutes.per_day
+
+pub fn read_wall_time(word: Str) -> WallTime {
+  if word == "24:00" { return minutes.per_day }
+  parsed = read_time_of_day(word)
+  parsed.hour * minutes.per_hour + parsed.minute
+}
+
+pub fn days_after(date: time.Date, days: Int) -> time.Date {
+  date.plus_days(days) else panic("the years that are read are far from the calendar's ends")
+}
+
+// The first minute at which the port's clocks have reached this time, even if they skip or repeat
+// it.
+pub fn PortZone.reaches(self, date: time.Date, wall: WallTime) -> Minute {
+  if wall == minutes.per_day { return @reaches(days_after(date, 1), 0) }
+  shown = zone.LocalTime { date, time: time.TimeOfDay.from_ms_since_midnight(wall * 60_000) }
+  to_minute(match @zone.to_moment(shown) {
+    :unique(first) | :ambiguous(first, _) => first
+    :skipped(before, _) => @zone.next_change(before) else panic("a change skipped this time")
+  })
 }
 
 // Reads a time such as 08:30, or 24:00 for the end of the day. In an hour that the clocks repeat,
 // it has to say which one it means, as in 02:30+01:00.
 pub fn PortZone.read(self, date: time.Date, word: Str) -> Minute {
-  if word == "24:00" { return to_minute(@zone.start_of_day(day_after(date))) }
+  if word == "24:00" { return @reaches(date, minutes.per_day) }
 
   shown = word[..word.find_in(ascii_set("+-")) else word.size]
   wall = zone.LocalTime { date, time: read_time_of_day(shown) }
@@ -63,7 +83,9 @@ pub fn PortZone.read(self, date: time.Date, word: Str) -> Minute {
   fail invalid("at this port, {date} {word} has to be written as {choices}")
 }
 
-fn PortZone.date_at(self, minute: Minute) -> time.Date { @zone.to_local(to_moment(minute)).date }
+pub fn PortZone.date_at(self, minute: Minute) -> time.Date {
+  @zone.to_local(to_moment(minute)).date
+}
 
 fn PortZone.show_time_of_day(self, minute: Minute) -> Text {
   moment = to_moment(minute)

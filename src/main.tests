@@ -34,7 +34,7 @@ test "identical accounts have the same charge" with scenarios {
 test "time that's saved earns despatch" with scenarios {
   with_example(() => {
     write_file("quick", "2027-03-03 08:00 notice\n2027-03-04 14:00 completed")
-    expect run_command("contract owner quick").stdout.contains("USD 24,000.00 despatch")
+    expect run_command("contract owner quick").stdout.contains("USD 20,000.00 despatch")
   })
 }
 

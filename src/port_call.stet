@@ -20,10 +20,15 @@ pub fn PortCall.extent(self) -> Span {
   }
 }
 
-pub fn PortCall.slices(self) -> List<Slice> { timeline.cut(@owner.marks(), @customer.marks()) }
+pub fn PortCall.slices(self) -> List<Slice> {
+  calendar = @contract.marks(@extent())
+  timeline.cut(@owner.marks() + calendar, @customer.marks() + calendar)
+}
 
 pub fn PortCall.time_counted(self, side: Side) -> Ticks {
-  timeline.time_counted(@contract.rules, @contract.tariff.allowance, @account(side).marks())
+  own = @account(side)
+  calendar = @contract.marks(Span { start: own.began(), end: own.completed })
+  timeline.time_counted(@contract.rules, @contract.tariff.allowance, own.marks() + calendar)
 }
 
 pub fn PortCall.spent_at(self, side: Side) -> Minute {
