@@ -2,7 +2,7 @@
 import time
 import ./lines { invalid }
 import ./local_time { PortZone, WallTime, days_after, read_wall_time }
-import ./minutes { Span, per_day }
+import ./minutes { Minute, Span, per_day }
 
 type Weekday = mon | tue | wed | thu | fri | sat | sun
 
@@ -66,4 +66,26 @@ pub fn Weekly.spans(self, zone: PortZone, extent: Span) -> List<Span> {
 
 pub fn whole_day(zone: PortZone, date: time.Date) -> Span {
   Span { start: zone.reaches(date, 0), end: zone.reaches(date, per_day) }
+}
+
+// The first minute from `from` on that's within the office's hours, and not on a holiday.
+pub fn next_open(zone: PortZone, hours: [Weekly], holidays: [time.Date], from: Minute) -> Minute {
+  require not hours.is_empty()
+
+  var earliest = from
+  loop {
+    week = Span { start: earliest, end: earliest + 7 * per_day }
+    openings =
+      hours.flat_map(times => times.spans(zone, week)).map(span => max(span.start, earliest))
+
+    // A change of the clocks can skip a week's only opening.
+    opening = openings.min() else {
+      earliest = week.end
+      continue
+    }
+
+    holiday = holidays.map(date => whole_day(zone, date)).first_where(day => day.covers(opening))
+      else return opening
+    earliest = holiday.end
+  }
 }

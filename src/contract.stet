@@ -17,23 +17,25 @@ pub data Contract {
   zone: PortZone = PortZone.fixed(),
   weekly: List<(Text, Weekly)> = [],  // Each is a cause, and when it recurs.
   holidays: List<time.Date> = [],
+  office_hours: List<Weekly> = [],  // With none, a notice takes effect at any time.
 }
 
 const holiday_cause = "holiday"
 
 type Occurs = once | at_most_once | any_number
 
-table Term   | key: Str     | occurs: Occurs {
-  currency   | "currency"   | :once
-  allowance  | "allowance"  | :once
-  demurrage  | "demurrage"  | :once
-  despatch   | "despatch"   | :at_most_once
-  zone       | "zone"       | :at_most_once
-  turn_time  | "turn time"  | :at_most_once
-  early_work | "early work" | :at_most_once
-  exception  | "exception"  | :any_number
-  weekly     | "weekly"     | :any_number
-  holiday    | "holiday"    | :any_number
+table Term     | key: Str       | occurs: Occurs {
+  currency     | "currency"     | :once
+  allowance    | "allowance"    | :once
+  demurrage    | "demurrage"    | :once
+  despatch     | "despatch"     | :at_most_once
+  zone         | "zone"         | :at_most_once
+  turn_time    | "turn time"    | :at_most_once
+  early_work   | "early work"   | :at_most_once
+  exception    | "exception"    | :any_number
+  weekly       | "weekly"       | :any_number
+  holiday      | "holiday"      | :any_number
+  office_hours | "office hours" | :any_number
 }
 
 pub fn read(text: Str) -> Contract {
@@ -82,6 +84,7 @@ fn Contract.set(edit self, term: Term, value: Str) {
     :turn_time => @turn_time = quantities.read_length(value)
     :early_work => @rules.early_work = quantities.read_share(value)
     :exception => @rules.exceptions.push(read_exception(value))
+    :office_hours => @office_hours.push(calendar.read_weekly(value))
     :holiday => @holidays.push(local_time.read_date(value))
     :weekly => {
       (cause, some(times)) = value.cut(',')
@@ -117,7 +120,10 @@ pub fn Contract.has_cause(self, name: Str) -> Bool {
 }
 
 // When a notice of readiness starts the clock.
-pub fn Contract.clock_start(self, notice: Minute) -> Minute { notice + @turn_time }
+pub fn Contract.clock_start(self, notice: Minute) -> Minute {
+  if @office_hours.is_empty() { return notice + @turn_time }
+  calendar.next_open(@zone, @office_hours, @holidays, notice) + @turn_time
+}
 
 // What the contract's calendar adds to both accounts. It may reach beyond `extent`.
 pub fn Contract.marks(self, extent: Span) -> List<Mark> {

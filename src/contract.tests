@@ -63,3 +63,24 @@ test "a cause in the calendar needs its exception" {
     "there's no 'exception:' line for 'sunday'"
   )
 }
+
+fn start_after(date: Str, time_of_day: Str) -> Text {
+  contract = read(
+    least + """
+      turn time: 6h
+      office hours: Mon-Fri 08:00 to 17:00
+      office hours: Sat 08:00 to 12:00
+      holiday: 2027-03-08
+      exception: holiday, 0%, until spent
+      """
+  )
+  notice = contract.zone.read(local_time.read_date(date), time_of_day)
+  contract.zone.show(contract.clock_start(notice))
+}
+
+test "a notice outside office hours takes effect when the office next opens" {
+  expect start_after("2027-03-05", "16:59") == "2027-03-05 22:59"
+  expect start_after("2027-03-05", "17:00") == "2027-03-06 14:00"
+  expect start_after("2027-03-06", "12:00") == "2027-03-09 14:00"
+  expect start_after("2027-03-08", "10:00") == "2027-03-09 14:00"
+}
