@@ -107,3 +107,13 @@ pub proof fn lasting_exceptions_still_apply(rules: Rules, facts: [Fact], rule: E
 
   claim rules.share(facts, true) <= rule.share
 }
+
+// Listing an event twice, or in another order, changes nothing.
+pub proof fn only_the_set_of_facts_matters(rules: Rules, a: [Fact], b: [Fact]) {
+  require every fact in a { b.has(fact) }
+  require every fact in b { a.has(fact) }
+
+  claim every is_spent: Bool {
+    lowest_share(rules, a, is_spent) == lowest_share(rules, b, is_spent)
+  }
+}

@@ -34,34 +34,95 @@ pub spec fn tiles(slices: [Slice], end: Int) -> Bool {
     and every i in 1..slices.size { slices[i - 1].span.end == slices[i].span.start }
 }
 
+// The facts are those of the marks that cover this minute, in any order.
+spec fn lists_all(facts: [Fact], marks: [Mark], minute: Int) -> Bool {
+  (every mark in marks {
+    if mark.span.start <= minute < mark.span.end { facts.has(mark.fact) }
+  })
+    and every fact in facts {
+      any mark in marks {
+        mark.fact == fact and mark.span.start <= minute < mark.span.end
+      }
+    }
+}
+
 // In each of its minutes, the slice has just what this side's account asserts.
 pub spec fn is_true_to(slice: Slice, side: Side, marks: [Mark]) -> Bool {
   every minute in slice.span.start..slice.span.end {
-    asserted_at(marks, minute) == if side is :owner { slice.owner } else { slice.customer }
+    lists_all(if side is :owner { slice.owner } else { slice.customer }, marks, minute)
   }
 }
 
-fn facts_at(marks: [Mark], minute: Minute) -> List<Fact> {
-  claim result == asserted_at(marks, minute)
+// Goes forward through one account. `current` has the marks that have begun and not yet ended.
+type Cursor { marks: List<Mark>, begun: Size = 0, current: List<Mark> = [] }
 
-  marks.filter(mark => mark.span.covers(minute)).map(mark => mark.fact)
+// The cursor is ready to move to this minute.
+spec fn Cursor.is_ready(self, minute: Int) -> Bool {
+  @begun <= @marks.size
+    and (every i in 0..@marks.size {
+      every j in i..@marks.size { @marks[i].span.start <= @marks[j].span.start }
+    })
+    and (every i in 0..@begun { @marks[i].span.end <= minute or @current.has(@marks[i]) })
+    and every mark in @current { @marks.has(mark) and mark.span.start <= minute }
 }
 
-fn next_change(marks: [Mark], after: Minute) -> Minute {
-  require after < latest
+spec fn Cursor.reads(self, marks: [Mark], minute: Int) -> Bool {
+  @is_ready(minute) and is_permutation(@marks, marks)
+}
 
-  claim result > after
-  claim every mark in marks {
-    not (after < mark.span.start < result) and not (after < mark.span.end < result)
+fn Cursor.new(marks: [Mark]) -> Cursor {
+  claim result.reads(marks, earliest)
+
+  Cursor { marks: marks.sorted_by(mark => mark.span.start) }
+}
+
+// Returns what's asserted at this minute, and until when that's sure to last.
+fn Cursor.move_to(edit self, minute: Minute) -> (List<Fact>, Minute) {
+  proved require minute < latest and @is_ready(minute)
+
+  claim @marks == old @marks and result.1 > minute
+  claim every later in minute..result.1 { lists_all(result.0, @marks, later) }
+  claim every later in minute..=latest { @is_ready(later) }
+
+  while @begun < @marks.size and @marks[@begun].span.start <= minute {
+    invariant @is_ready(minute)
+
+    @current.push(@marks[@begun])
+    @begun += 1
   }
 
-  var next: Minute = latest
-  for mark in marks {
-    if mark.span.start > after { next = min(next, mark.span.start) }
-    if mark.span.end > after { next = min(next, mark.span.end) }
+  @current.retain(mark => mark.span.end > minute)
+  var until: Minute = if @begun < @marks.size { @marks[@begun].span.start } else { latest }
+  for mark in @current { until = min(until, mark.span.end) }
+  facts = @current.map(mark => mark.fact)
+  prove every mark in @current {
+    @marks.has(mark) and mark.span.start <= minute and until <= mark.span.end
   }
 
-  next
+  prove every i in @begun..@marks.size { until <= @marks[i].span.start }
+  prove every i in 0..@begun { @marks[i].span.end <= minute or @current.has(@marks[i]) }
+  prove every mark in @marks {
+    if mark.span.start < until and minute < mark.span.end { @current.has(mark) }
+  }
+
+  prove every later in minute..until { lists_all(facts, @marks, later) } by {
+    covering_marks_are_listed(@marks, @current, facts, later)
+  }
+
+  (facts, until)
+}
+
+proof fn covering_marks_are_listed(marks: [Mark], current: [Mark], facts: [Fact], minute: Int) {
+  require facts == current.map(mark => mark.fact)
+  require every mark in current {
+    marks.has(mark) and mark.span.start <= minute < mark.span.end
+  }
+
+  require every mark in marks {
+    if mark.span.start <= minute < mark.span.end { current.has(mark) }
+  }
+
+  claim lists_all(facts, marks, minute)
 }
 
 pub fn cut(owner: [Mark], customer: [Mark]) -> List<Slice> {
@@ -69,19 +130,19 @@ pub fn cut(owner: [Mark], customer: [Mark]) -> List<Slice> {
   claim every slice in result { is_true_to(slice, :owner, owner) }
   claim every slice in result { is_true_to(slice, :customer, customer) }
 
+  var owner_cursor = Cursor(owner), customer_cursor = Cursor(customer)
   var slices = List<Slice>(), start: Minute = earliest
   while start < latest {
     invariant tiles(slices, start)
     invariant every slice in slices { is_true_to(slice, :owner, owner) }
     invariant every slice in slices { is_true_to(slice, :customer, customer) }
 
-    end = min(next_change(owner, start), next_change(customer, start))
-    slices.push(Slice {
-      span: Span { start, end },
-      owner: facts_at(owner, start),
-      customer: facts_at(customer, start),
-    })
+    invariant owner_cursor.reads(owner, start) and customer_cursor.reads(customer, start)
 
+    (owner_facts, owner_until) = owner_cursor.move_to(start)
+    (customer_facts, customer_until) = customer_cursor.move_to(start)
+    end = min(owner_until, customer_until)
+    slices.push(Slice { span: Span { start, end }, owner: owner_facts, customer: customer_facts })
     start = end
   }
 
@@ -182,5 +243,17 @@ proof fn minutes_add_up(
 
   if n > 0 {
     minutes_add_up(rules, allowance, marks, slice, side, stretch, n - 1)
+    facts = if side is :owner { slice.owner } else { slice.customer }
+    listed_facts_count_the_same(rules, facts, marks, slice.span.start + n - 1)
   }
+}
+
+proof fn listed_facts_count_the_same(rules: Rules, facts: [Fact], marks: [Mark], minute: Int) {
+  require lists_all(facts, marks, minute)
+
+  spec asserted = asserted_at(marks, minute)
+  claim counting.lowest_share(rules, facts, false) == counting.lowest_share(rules, asserted, false)
+  claim counting.lowest_share(rules, facts, true) == counting.lowest_share(rules, asserted, true)
+
+  counting.only_the_set_of_facts_matters(rules, facts, asserted)
 }

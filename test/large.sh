@@ -1,0 +1,40 @@
+#!/bin/sh
+# Runs the built program, $PROGRAM, on the longest call that can be written, and on a very busy one.
+set -eu
+
+expect_line() {
+  grep -qF -- "$1" report || { echo "expected '$1' in: $(head -20 report)"; exit 1; }
+}
+
+# This is 401,767 days at the highest rate. It began on a Monday, so 57,395 of them are Sundays.
+cat > contract <<END
+currency: USD
+allowance: 0h
+demurrage: 10,000,000,000 per day
+exception: sunday, 0%, always
+weekly: sunday, Sun 00:00 to 24:00
+END
+printf '1900-01-01 00:00 notice\n2999-12-31 24:00 completed\n' > owner
+printf '1900-01-02 00:00 notice\n2999-12-31 24:00 completed\n' > customer
+"$PROGRAM" contract owner customer > report
+expect_line 'USD 3,443,720,000,000,000.00 demurrage'
+expect_line 'The two charges are USD 10,000,000,000.00 apart.'
+
+# The customer alone records ten minutes of rain in each hour, for four times 28 days.
+cat > contract <<END
+currency: USD
+allowance: 3000h
+demurrage: 1,440 per day
+despatch: 1,440 per day
+exception: rain, 0%, until spent
+END
+printf '2027-01-01 00:00 notice\n2027-05-01 00:00 completed\n' > owner
+cp owner customer
+awk 'BEGIN {
+  for (month = 1; month <= 4; month++) for (day = 1; day <= 28; day++) for (hour = 0; hour < 24; hour++)
+    printf "2027-%02d-%02d %02d:10 to %02d:20 rain\n", month, day, hour, hour
+}' >> customer
+"$PROGRAM" contract owner customer > report
+expect_line 'The two charges are USD 26,880.00 apart.'
+[ "$(grep -c 'USD 10.00 to the customer' report)" = 2688 ]
+[ "$(grep -c "DON'T ADD" report)" = 0 ]
