@@ -19,7 +19,9 @@ pub fn PortZone.named(name: Str) -> PortZone {
   PortZone { zone: found }
 }
 
-fn to_minute(moment: Moment) -> Minute { moment.seconds().floor_div(60) }
+// Some zones were once offset by odd seconds. Rounding up keeps the minute that their clocks
+// showed.
+fn to_minute(moment: Moment) -> Minute { moment.seconds().ceil_div(60) }
 
 fn to_moment(minute: Minute) -> Moment { Moment.from_seconds(minute * 60) }
 

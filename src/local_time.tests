@@ -54,3 +54,8 @@ test "a time that's shown reads back the same" (offset: u8, name_index: u8) {
   (shown_date, some(word)) = port.show(minute).cut(' ') else panic("a time follows its date")
   expect at(port, shown_date, word) == minute
 }
+
+test "a time is shown as it was written, where the zone's offset had odd seconds" {
+  port = PortZone.named(each("Europe/Amsterdam", "Africa/Monrovia"))
+  expect port.show(at(port, "1900-01-01", "05:00")) == "1900-01-01 05:00"
+}
