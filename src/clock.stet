@@ -67,6 +67,7 @@ pub fn run(allowance: Ticks, stretches: [Stretch]) -> Ticks {
 
   var counted: Ticks = 0
   for at, stretch in stretches {
+    // The clock shows what the stretches so far come to, a minute at a time.
     invariant counted == after_stretches(allowance, stretches[..at])
     invariant counted <= stretches[..at].sum(done => done.length) * counting.full
 

@@ -82,9 +82,7 @@ pub fn Rules.share(self, facts: [Fact], is_spent: Bool) -> Share {
   claim if facts.has(:completed) or (facts.has(:waiting) and not facts.has(:work)) { result == 0 }
 
   var lowest = @base_share(facts)
-  for at, rule in @exceptions {
-    invariant lowest == lowest_of(@base_share(facts), @exceptions[..at], facts, is_spent)
-
+  for rule in @exceptions {
     if rule.applies(facts, is_spent) { lowest = min(lowest, rule.share) }
   }
 

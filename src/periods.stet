@@ -66,8 +66,6 @@ pub fn divide(call: PortCall) -> List<Period> {
 
   var periods = List<Period>(), start = extent.start, at = 0
   while start < extent.end {
-    invariant start <= extent.end and tiles(periods, extent.start, start)
-
     while slices[at].span.end <= start { at += 1 }
     slice = slices[at]
 

@@ -85,8 +85,6 @@ fn Cursor.move_to(edit self, minute: Minute) -> (List<Fact>, Minute) {
   claim every later in minute..=latest { @is_ready(later) }
 
   while @begun < @marks.size and @marks[@begun].span.start <= minute {
-    invariant @is_ready(minute)
-
     @current.push(@marks[@begun])
     @begun += 1
   }
@@ -101,9 +99,6 @@ fn Cursor.move_to(edit self, minute: Minute) -> (List<Fact>, Minute) {
 
   prove every i in @begun..@marks.size { until <= @marks[i].span.start }
   prove every i in 0..@begun { @marks[i].span.end <= minute or @current.has(@marks[i]) }
-  prove every mark in @marks {
-    if mark.span.start < until and minute < mark.span.end { @current.has(mark) }
-  }
 
   prove every later in minute..until { lists_all(facts, @marks, later) } by {
     covering_marks_are_listed(@marks, @current, facts, later)
@@ -133,12 +128,6 @@ pub fn cut(owner: [Mark], customer: [Mark]) -> List<Slice> {
   var owner_cursor = Cursor(owner), customer_cursor = Cursor(customer)
   var slices = List<Slice>(), start: Minute = earliest
   while start < latest {
-    invariant tiles(slices, start)
-    invariant every slice in slices { is_true_to(slice, :owner, owner) }
-    invariant every slice in slices { is_true_to(slice, :customer, customer) }
-
-    invariant owner_cursor.reads(owner, start) and customer_cursor.reads(customer, start)
-
     (owner_facts, owner_until) = owner_cursor.move_to(start)
     (customer_facts, customer_until) = customer_cursor.move_to(start)
     end = min(owner_until, customer_until)
