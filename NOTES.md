@@ -4,6 +4,7 @@
 - **Which rate applies when exceptions overlap?** The spec says that a minute counts once, but not at which rate. The lowest one wins, so two exceptions at 50% leave 50%, and not 25% or nothing.
 - **What is one point?** Each unbroken stretch for which just one account asserts something. So if both ends of a shower are disputed, that's two points, and either can be conceded alone.
 - **What is a concession measured against?** The account of the side that concedes, with nothing else changed. So each point has two values, which can differ if it affects another point.
+- **Can an exception apply only on demurrage?** The spec names only those that stop applying, so a minute never counts for less on demurrage than on laytime. A clause that counts laytime in full but halves demurrage can't be written.
 
 ## What must always hold
 1. Each minute counts once, at its applicable rate, however many exceptions overlap.
@@ -13,3 +14,16 @@
 5. The value of a point is what the charge really moves by when that point alone is conceded.
 6. Disputes that affect each other are flagged, and their separate values are never presented as a total.
 7. A line that can't be understood is refused. It's never skipped or guessed at.
+
+## Other rules
+- A period includes the minute at its start and not the one at its end, so a notice at closing time waits until the office next opens.
+- Between the clock's start and completion, time counts whether or not anyone works.
+- The minute in which the allowance runs out counts at its laytime rate. Exceptions lapse from the next minute.
+- Turn time is elapsed time. It runs through weekends, holidays and rain.
+- If an account has several notices, the earliest counts. A side that calls a notice invalid leaves it out, and gives the time from which it accepts one.
+- Two notices that start the clock at the same minute aren't a point. The summary shows both.
+- A difference is listed as a point even if no money turns on it.
+- An account is refused if it completes twice, completes before its notice, or has work after completion.
+- Each charge is rounded once, to the cent, with a half going up. A concession's value is the difference between two such charges, so points that don't affect each other can still miss the gap between the accounts by a cent or so each.
+- Names of terms, causes and days ignore case.
+- Years run from 1900 to 2999, an allowance or a turn time is at most a century, and a daily rate is at most 10,000,000,000. These keep the arithmetic exact. So does refusing a fraction such as 1/11: whole percentages and fractions down to tenths all work.
