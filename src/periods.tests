@@ -1,4 +1,6 @@
+import ./calendar_model { Call }
 import ./model { Story, Terms, call_of, horizon }
+import ./timeline { Side }
 
 test "the periods and the charges match the model, minute by minute" (
   terms: Terms,
@@ -32,4 +34,36 @@ test "the order of an account's lines makes no difference" (terms: Terms, story:
   call = call_of(terms, story, Story { ..story, events: story.events.reversed() + story.events })
   expect divide(call).all(period => period.owner == period.customer)
   expect call.charge(:owner) == call.charge(:customer)
+}
+
+test "the periods and the charges match the model, across weekends and changes of the clocks" (
+  generated: Call,
+) {
+  terms = generated.terms
+  call = generated.read()
+  found = divide(call)
+  (start, end) = generated.extent()
+  expect found.sum(period => period.span.length()) == (end - start) * 60
+  for side in Side.all {
+    diary = generated.diary(side)
+    run = terms.run(diary)
+    expect call.time_counted(side) * 4 == run.counted * full
+    expect call.charge(side).units == terms.cents(diary)
+
+    var minute = start * 60
+    for period in found {
+      expect terms.port.minute_of(period.span.start) == minute
+      status = if side is :owner { period.owner } else { period.customer }
+      last = minute + period.span.length() - 1
+      if status is :counting(how) {
+        expect how.is_spent == run.is_spent(minute) and how.is_spent == run.is_spent(last)
+      }
+
+      for hour in minute / 60..=last / 60 {
+        expect status.share() * 4 == terms.rate(diary[hour], run.is_spent(minute)) * full
+      }
+
+      minute = last + 1
+    }
+  }
 }

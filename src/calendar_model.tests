@@ -1,0 +1,301 @@
+// Generated port calls that last for days, with weekly times, holidays, office hours and a change
+// of the clocks. The slow model of them uses none of the real calendar, time zones or clock.
+import time
+import ./model { Quarters, read_call }
+import ./port_call { PortCall }
+import ./timeline { Side }
+
+// Hours and minutes are counted from the midnight that starts a Friday at the port. Events fall on
+// the hour, and even a notice that waits out every holiday takes effect before this one.
+pub const horizon = 29 * 24
+
+// At the hour `change`, the port's clocks move by `shift` hours.
+pub table Port   | zone: Str          | friday: Str  | offset: Int | change: Int | shift: Int {
+  paris_spring   | "Europe/Paris"     | "2027-03-26" | 1           | 50          | 1
+  paris_autumn   | "Europe/Paris"     | "2027-10-29" | 2           | 51          | -1
+  far_east       | "Pacific/Auckland" | "2022-04-01" | 13          | 51          | -1
+  repeats_two    | "Antarctica/Troll" | "2022-10-28" | 2           | 51          | -2
+  skips_midnight | "America/Santiago" | "2022-09-09" | -4          | 48          | 1
+  back_a_date    | "America/Santiago" | "2022-04-01" | -3          | 48          | -1
+  skips_a_day    | "Pacific/Apia"     | "2011-12-23" | -10         | 168         | 24
+  never_changes  | "UTC"              | "2027-03-05" | 0           | 0           | 0
+}
+
+fn Port.date(self, day: Int) -> time.Date {
+  time.Date.parse(@friday)?.plus_days(day) else panic("the table has real dates")
+}
+
+// The model's number for one of the real program's minutes.
+pub fn Port.minute_of(self, real: Int) -> Int {
+  midnight = time.parse("{@friday}T00:00:00Z") else panic("the table has real dates")
+  real - (midnight.seconds() / 60 - @offset * 60)
+}
+
+fn Port.shift_at(self, hour: Int) -> Int {
+  if hour >= @change { @shift } else { 0 }
+}
+
+// The latest hour that the port's clocks have shown so far.
+fn Port.reached(self, hour: Int) -> Int {
+  if hour < @change { hour } else { max(hour + @shift, @change - 1) }
+}
+
+pub fn Port.show(self, minute: Int) -> Text {
+  hour = minute / 60
+  wall = hour + @shift_at(hour)
+  shown = "{@date(wall / 24)} {(wall % 24).zero_pad(2)}:{(minute % 60).zero_pad(2)}"
+  is_repeated = @change + @shift <= hour < @change - @shift
+  if not is_repeated { return shown }
+  offset = @offset + @shift_at(hour)
+  "{shown}{if offset < 0 { "-" } else { "+" }}{offset.abs().zero_pad(2)}:00"
+}
+
+const day_names: List<Text> = ["Fri", "Sat", "Sun", "Mon", "Tue", "Wed", "Thu"]
+
+pub type Day = Int where 0 <= it < 7
+pub type HourOfDay = Int where 0 <= it < 24
+
+// Either the same hours on each of a range of days, or one span that may run over several.
+pub data Times { is_daily: Bool, day: Day, more_days: Day, start: HourOfDay, extra: HourOfDay }
+
+fn Times.hours(self) -> Int {
+  if @is_daily { min(@extra + 1, 23) } else { min(@more_days, 5) * 24 + @extra + 1 }
+}
+
+fn Times.text(self) -> Text {
+  end = @start + @hours()
+  from = "{@start.zero_pad(2)}:00"
+  if @is_daily {
+    days = "{day_names[@day]}-{day_names[(@day + @more_days) % 7]}"
+    return "{days} {from} to {(end % 24).zero_pad(2)}:00"
+  }
+
+  // Here, an end at midnight is written as 24:00.
+  last_day = day_names[(@day + (end - 1) / 24) % 7]
+  "{day_names[@day]} {from} to {last_day} {((end - 1) % 24 + 1).zero_pad(2)}:00"
+}
+
+fn Times.covers(self, wall: Int) -> Bool {
+  for later in 0..=(if @is_daily { @more_days } else { 0 }) {
+    if (wall - (@day + later) * 24 - @start).floor_mod(7 * 24) < @hours() { return true }
+  }
+
+  false
+}
+
+pub type Kind = rain | work | crane | weekend | holiday
+pub type Hour = Int where 0 <= it < 120
+pub type Holiday = Int where 0 <= it < 12
+
+pub data Clause { quarters: Quarters, lapses: Bool, unless_used: Bool }
+
+// The second rate leaves fractions of a cent to be rounded.
+pub table Rate | cents: Int {
+  round        | 576_000
+  odd          | 100_001
+  nothing      | 0
+}
+
+pub type FewTimes = List<Times> where it.size <= 2
+pub type Holidays = List<Holiday> where it.size <= 3
+
+pub data Terms {
+  port: Port,
+  allowance_hours: Hour,
+  allowance_minutes: Quarters,
+  turn_time: Quarters,
+  early_work: Quarters,
+  is_demurrage_odd: Bool,
+  despatch: Rate,
+  clauses: (Clause, Clause, Clause, Clause),
+  usual_weekend: Bool,
+  other_weekends: FewTimes,
+  holidays: Holidays,
+  office_hours: FewTimes,
+}
+
+pub fn Terms.exceptions(self) -> List<(Text, Clause)> {
+  [("rain", @clauses.0), ("crane", @clauses.1), ("weekend", @clauses.2), ("holiday", @clauses.3)]
+}
+
+fn Terms.weekends(self) -> List<Times> {
+  saturday_noon_to_monday = Times { is_daily: false, day: 1, more_days: 1, start: 12, extra: 19 }
+  if @usual_weekend { @other_weekends + [saturday_noon_to_monday] } else { @other_weekends }
+}
+
+fn Terms.demurrage(self) -> Rate {
+  if @is_demurrage_odd { :odd } else { :round }
+}
+
+// In quarters of a minute, as is all time on the model's clock.
+pub fn Terms.allowance(self) -> Int { (@allowance_hours * 60 + @allowance_minutes) * 4 }
+
+fn Rate.text(self) -> Text { "{@cents / 100}.{(@cents % 100).zero_pad(2)} per day" }
+
+pub fn Terms.text(self) -> Text {
+  var text = "currency: X\nzone: {@port.zone}\nallowance: {@allowance() / 4}m\n"
+  text.add("demurrage: {@demurrage().text()}\ndespatch: {@despatch.text()}\n")
+  text.add("turn time: {@turn_time}h\nearly work: {@early_work}/4\n")
+  for (cause, clause) in @exceptions() {
+    extent = if clause.lapses { "until spent" } else { "always" }
+    used = if clause.unless_used { ", unless used" } else { "" }
+    text.add("exception: {cause}, {clause.quarters}/4, {extent}{used}\n")
+  }
+
+  for times in @weekends() { text.add("weekly: weekend, {times.text()}\n") }
+  for day in @holidays { text.add("holiday: {@port.date(day)}\n") }
+  for times in @office_hours { text.add("office hours: {times.text()}\n") }
+  text
+}
+
+fn Terms.is_holiday(self, hour: Int) -> Bool {
+  @holidays.any(day => day == @port.reached(hour) / 24)
+}
+
+fn Terms.takes_notices(self, hour: Int) -> Bool {
+  if @office_hours.is_empty() { return true }
+  @office_hours.any(times => times.covers(@port.reached(hour))) and not @is_holiday(hour)
+}
+
+pub fn Terms.clock_start(self, notice: Int) -> Int {
+  var hour = notice
+  while not @takes_notices(hour) { hour += 1 }
+  hour + @turn_time
+}
+
+pub data Event { kind: Kind, start: Hour, extra: HourOfDay }
+pub type Events = List<Event> where it.size <= 4
+pub type FewEvents = List<Event> where it.size <= 2
+
+// How one side tells the call. It has few events of its own, to keep the points few.
+pub data Version { notice: Hour, completed_early: HourOfDay, events: FewEvents }
+
+pub data Call { terms: Terms, lasted: Hour, agreed: Events, owner: Version, customer: Version }
+
+// One line of an account, and the hours for which it asserts something.
+pub data Entry { name: Text, start: Int, end: Int, source: Text }
+
+fn Call.version(self, side: Side) -> read Version {
+  if side is :owner { @owner } else { @customer }
+}
+
+pub fn Call.notice(self, side: Side) -> Int { @version(side).notice / 2 }
+
+// A call may be over as soon as it begins, or last into a second weekend.
+pub fn Call.completed(self, side: Side) -> Int {
+  max(@notice(side), 2 * (119 - @lasted) - @version(side).completed_early)
+}
+
+pub fn Call.entries(self, side: Side) -> List<Entry> {
+  port = @terms.port
+  notice = @notice(side)
+  completed = @completed(side)
+  var entries: List<Entry> = [
+    Entry {
+      name: "waiting",
+      start: 0,
+      end: @terms.clock_start(notice),
+      source: "{port.show(notice * 60)} notice",
+    },
+    Entry {
+      name: "completed",
+      start: completed,
+      end: horizon,
+      source: "{port.show(completed * 60)} completed",
+    },
+  ]
+
+  for event in @agreed + @version(side).events {
+    // An account that has work after its completion is refused, so its work stops there.
+    end = min(event.start + event.extra + 1, if event.kind is :work { completed } else { horizon })
+    if end <= event.start { continue }
+    source = "{port.show(event.start * 60)} to {port.show(end * 60)} {event.kind.name}"
+    entries.push(Entry { name: event.kind.name, start: event.start, end, source })
+  }
+
+  entries
+}
+
+pub fn Call.text(self, side: Side) -> Text { @entries(side).map(entry => entry.source).join("\n") }
+
+pub fn Call.read(self) -> PortCall { read_call(@terms.text(), @text(:owner), @text(:customer)) }
+
+// For each hour, the names of all that this side's account and the contract say of it.
+pub fn Call.diary(self, side: Side) -> List<Set<Text>> {
+  weekends = @terms.weekends()
+  var diary = List.filled(horizon, Set<Text>())
+  for hour in 0..horizon {
+    wall = @terms.port.reached(hour)
+    if weekends.any(times => times.covers(wall)) { diary[hour].add("weekend") }
+    if @terms.is_holiday(hour) { diary[hour].add("holiday") }
+  }
+
+  for entry in @entries(side) {
+    for hour in entry.start..entry.end { diary[hour].add(entry.name) }
+  }
+
+  diary
+}
+
+pub fn Clause.is_lifted(self, names: Set<Text>, is_spent: Bool) -> Bool {
+  (@lapses and is_spent) or (@unless_used and names.has("work"))
+}
+
+// The quarters that a minute adds to the clock.
+pub fn Terms.rate(self, names: Set<Text>, is_spent: Bool) -> Int {
+  if names.has("completed") { return 0 }
+  var rate: Int = 4
+  if names.has("waiting") {
+    rate = if names.has("work") { @early_work } else { 0 }
+  }
+
+  for (cause, clause) in @exceptions() {
+    if names.has(cause) and not clause.is_lifted(names, is_spent) {
+      rate = min(rate, clause.quarters)
+    }
+  }
+
+  rate
+}
+
+pub data Run { counted: Int, spent_at: Int? }
+
+pub fn Terms.run(self, diary: [Set<Text>]) -> Run {
+  allowance = @allowance()
+  var counted = 0, spent_at: Int? = none
+  for hour, names in diary {
+    on_laytime = @rate(names, false)
+    on_demurrage = @rate(names, true)
+    for minute in 0..60 {
+      if spent_at is none and counted >= allowance { spent_at = hour * 60 + minute }
+      counted += if counted < allowance { on_laytime } else { on_demurrage }
+    }
+  }
+
+  Run { counted, spent_at }
+}
+
+pub fn Run.is_spent(self, minute: Int) -> Bool { @spent_at is some(spent) and minute >= spent }
+
+const quarters_per_day = 24 * 60 * 4
+
+// The charge before rounding, in cents times `quarters_per_day`.
+pub fn Terms.exact_charge(self, diary: [Set<Text>]) -> Int {
+  over = @run(diary).counted - @allowance()
+  over * if over > 0 { @demurrage().cents } else { @despatch.cents }
+}
+
+pub fn Terms.cents(self, diary: [Set<Text>]) -> Int {
+  exact = @exact_charge(diary)
+  exact.sign() * ((exact.abs() + quarters_per_day / 2) / quarters_per_day)
+}
+
+// From the first notice or work to the last completion, in hours.
+pub fn Call.extent(self) -> (Int, Int) {
+  var start = min(@notice(:owner), @notice(:customer))
+  for entry in @entries(:owner) + @entries(:customer) {
+    if entry.name == "work" { start = min(start, entry.start) }
+  }
+
+  (start, max(@completed(:owner), @completed(:customer)))
+}
