@@ -1,7 +1,8 @@
 // Generated port calls that last for days, with weekly times, holidays, office hours and a change
 // of the clocks. The slow model of them uses none of the real calendar, time zones or clock.
 import time
-import ./model { Quarters, read_call }
+import ./disputes { Point }
+import ./model { Quarters, name_of, read_call }
 import ./port_call { PortCall }
 import ./timeline { Side }
 
@@ -298,4 +299,56 @@ pub fn Call.extent(self) -> (Int, Int) {
   }
 
   (start, max(@completed(:owner), @completed(:customer)))
+}
+
+// An unbroken run of hours for which just one side says something.
+pub data Difference { start: Int, end: Int, side: Side, name: Text }
+
+// In the order that they start.
+pub fn Call.differences(self) -> List<Difference> {
+  diaries = [@diary(:owner), @diary(:customer)]
+  var found = List<Difference>()
+  for hour in 0..horizon {
+    for side in Side.all {
+      for name in diaries[Int(side)][hour].difference(diaries[1 - Int(side)][hour]) {
+        if edit found.first_where(
+          open => open.end == hour and open.side == side and open.name == name
+        ) is some(open) {
+          open.end += 1
+        } else {
+          found.push(Difference { start: hour, end: hour + 1, side, name })
+        }
+      }
+    }
+  }
+
+  found
+}
+
+pub fn Call.difference_at(self, point: Point) -> Difference {
+  start = @terms.port.minute_of(point.span.start)
+  end = @terms.port.minute_of(point.span.end)
+  expect start % 60 == 0 and end % 60 == 0
+  Difference {
+    start: start / 60,
+    end: end / 60,
+    side: point.asserted_by,
+    name: name_of(point.fact),
+  }
+}
+
+// A side's diary, once it has withdrawn or accepted each of these.
+pub fn conceding(own: [Set<Text>], side: Side, conceded: [Difference]) -> List<Set<Text>> {
+  var diary = copy own
+  for difference in conceded {
+    for edit names in diary[difference.start..difference.end] {
+      if difference.side == side {
+        _ = names.swap_remove(difference.name)
+      } else {
+        names.add(difference.name)
+      }
+    }
+  }
+
+  diary
 }

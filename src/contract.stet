@@ -1,7 +1,7 @@
 // The contract's file, which has a line such as "allowance: 72h" for each term.
 import time
 import ./calendar { Weekly }
-import ./counting { Exception, Rules }
+import ./counting { Exception, Fact, Rules }
 import ./lines { Line, invalid }
 import ./local_time { PortZone }
 import ./minutes { Length, Minute, Span }
@@ -117,6 +117,10 @@ fn read_exception(value: Str) -> Exception {
 
 pub fn Contract.has_cause(self, name: Str) -> Bool {
   @rules.exceptions.any(rule => rule.cause == name)
+}
+
+pub fn Contract.recurs(self, fact: Fact) -> Bool {
+  @weekly.any(((cause, _)) => fact == :cause(cause))
 }
 
 // When a notice of readiness starts the clock.

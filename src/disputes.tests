@@ -1,3 +1,4 @@
+import ./calendar_model { Call, conceding }
 import ./model { Story, Terms, call_of, diary_after, horizon, name_of, read_call }
 
 fn points_between(owner: Str, customer: Str) -> List<(Side, Int, Int)> {
@@ -19,6 +20,23 @@ test "each disputed end of an event is its own point" {
 
 test "how an event is divided among lines is no dispute" {
   expect points_between("10:00 to 14:00", "12:00 to 14:00,10:00 to 12:00,11:00 to 13:00").is_empty()
+}
+
+test "a weekend that one side records is no dispute, even outside the call" {
+  terms = """
+    currency: X
+    allowance: 1h
+    demurrage: 1 per day
+    exception: weekend, 0%, until spent
+    weekly: weekend, Sat 12:00 to Mon 08:00
+    """
+  ends = "2027-03-02 00:00 notice\n2027-03-12 00:00 completed\n"
+  weekend = each(
+    "2027-02-27 12:00 to 2027-03-01 08:00 weekend",
+    "2027-03-06 12:00 to 2027-03-08 08:00 weekend",
+    "2027-03-13 12:00 to 2027-03-15 08:00 weekend",
+  )
+  expect Disputes(read_call(terms, ends, ends + weekend)).points.is_empty()
 }
 
 test "every difference is in exactly one point" (terms: Terms, owner: Story, customer: Story) {
@@ -55,4 +73,34 @@ test "a concession is worth what the model says" (
 
   // Conceding everything arrives at the other side's charge.
   expect priced[sets.size - 1].after.units == terms.cents(other)
+}
+
+test "the points are the model's, under a calendar" (generated: Call) {
+  found = Disputes(generated.read()).points.map(point => generated.difference_at(point))
+  expected = generated.differences()
+  expect found.map(point => point.start) == expected.map(point => point.start)
+  expect Set.of(found) == Set.of(expected)
+}
+
+test "a concession is worth what the model says, under a calendar" (
+  generated: Call,
+  side: Side,
+  chosen: u8,
+) {
+  call = generated.read()
+  disputes = Disputes(call)
+  indexes: List<Size> = List.filled_by(disputes.points.size, index => index)
+  var sets: List<List<Size>> = indexes.map(index => [index])
+  sets.push(indexes.filter(index => ((Int(chosen) >> (index % 8)) & 1) == 1))
+  sets.push(indexes)
+
+  own = generated.diary(side)
+  priced = disputes.price(side, sets)
+  for at, conceded in sets {
+    taken = conceded.map(index => generated.difference_at(disputes.points[index]))
+    expect priced[at].before == call.charge(side)
+    expect priced[at].after.units == generated.terms.cents(conceding(own, side, taken))
+  }
+
+  expect priced[sets.size - 1].after == call.charge(side.other())
 }

@@ -20,8 +20,21 @@ pub fn PortCall.extent(self) -> Span {
   }
 }
 
+// The calendar also has to reach any weekly cause that an account records before or after the call.
+// Otherwise the other account would seem to deny it.
+fn PortCall.calendar_span(self) -> Span {
+  var span = @extent()
+  for mark in @owner.marks() + @customer.marks() {
+    if @contract.recurs(mark.fact) {
+      span = Span { start: min(span.start, mark.span.start), end: max(span.end, mark.span.end) }
+    }
+  }
+
+  span
+}
+
 pub fn PortCall.slices(self) -> List<Slice> {
-  calendar = @contract.marks(@extent())
+  calendar = @contract.marks(@calendar_span())
   timeline.cut(@owner.marks() + calendar, @customer.marks() + calendar)
 }
 
