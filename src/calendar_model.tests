@@ -2,7 +2,7 @@
 // of the clocks. The slow model of them uses none of the real calendar, time zones or clock.
 import time
 import ./disputes { Point }
-import ./model { Quarters, name_of, read_call }
+import ./model { Quarters, links_among, name_of, read_call }
 import ./port_call { PortCall }
 import ./timeline { Side }
 
@@ -351,4 +351,21 @@ pub fn conceding(own: [Set<Text>], side: Side, conceded: [Difference]) -> List<S
   }
 
   diary
+}
+
+// Tries every settlement of these differences.
+pub fn Call.links(self, differences: [Difference]) -> List<(Size, Size)> {
+  // Nothing counts after both sides have completed, so the search leaves those hours out.
+  (_, end) = @extent()
+  own = @diary(:owner)
+  charges = List.filled_by(1 << differences.size, choice => {
+    var conceded = List<Difference>()
+    for bit, difference in differences {
+      if ((choice >> bit) & 1) == 1 { conceded.push(difference) }
+    }
+
+    @terms.exact_charge(conceding(own, :owner, conceded)[..end])
+  })
+
+  links_among(differences.size, charges)
 }

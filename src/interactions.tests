@@ -1,4 +1,5 @@
-import ./model { Story, Terms, call_of, diary_after, read_call }
+import ./calendar_model { Call }
+import ./model { Story, Terms, call_of, diary_after, links_among, read_call }
 
 // Each event is written as "10:00 to 12:00 rain", on the one day of the call.
 fn groups_for(allowance: Str, owner: [Str], customer: [Str]) -> List<List<Size>> {
@@ -60,18 +61,7 @@ fn model_links(terms: Terms, owner: Story, customer: Story, points: [Point]) -> 
     terms.cents(diary_after(own, other, conceded))
   })
 
-  var links = Set<(Size, Size)>()
-  for choice in 0..cents.size {
-    for a in 0..points.size {
-      for b in 0..points.size {
-        value = cents[choice ^ (1 << a)] - cents[choice]
-        value_after_b = cents[choice ^ (1 << a) ^ (1 << b)] - cents[choice ^ (1 << b)]
-        if a != b and value != value_after_b { links.add((a, b)) }
-      }
-    }
-  }
-
-  links.keys().sorted()
+  links_among(points.size, cents)
 }
 
 // The accounts share most events, and differ in up to three, which keeps the model's search short.
@@ -91,7 +81,16 @@ test "the flags are the model's, and a set that's too large to try misses none" 
   if customer_only.1 is some(event) { customer.events.push(event) }
 
   disputes = Disputes(call_of(terms, owner, customer))
-  expected = model_links(terms, owner, customer, disputes.points)
+  expect_links(disputes, model_links(terms, owner, customer, disputes.points))
+}
+
+test "the flags are the model's, under a calendar" (generated: Call) {
+  disputes = Disputes(generated.read())
+  differences = disputes.points.map(point => generated.difference_at(point))
+  expect_links(disputes, generated.links(differences))
+}
+
+fn expect_links(disputes: Disputes, expected: [(Size, Size)]) {
   tried = find(disputes).flat_map(group => group.links else panic("there are few points"))
   expect tried.sorted() == expected
 

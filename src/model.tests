@@ -141,3 +141,20 @@ pub fn diary_after(own: [Set<Text>], other: [Set<Text>], conceded: [Point]) -> L
 
   diary
 }
+
+// Each pair in which one point's value ever changes with the other, in both orders. `charges` has
+// the charge after conceding the points whose bits are set in its index.
+pub fn links_among(count: Int, charges: [Int]) -> List<(Size, Size)> {
+  var links = Set<(Size, Size)>()
+  for choice in 0..charges.size {
+    for a in 0..count {
+      for b in 0..count {
+        value = charges[choice ^ (1 << a)] - charges[choice]
+        value_after_b = charges[choice ^ (1 << a) ^ (1 << b)] - charges[choice ^ (1 << b)]
+        if a != b and value != value_after_b { links.add((a, b)) }
+      }
+    }
+  }
+
+  links.keys().sorted()
+}
