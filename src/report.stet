@@ -10,12 +10,12 @@ import ./port_call { PortCall }
 import ./quantities { show_length, show_money, show_share, show_ticks }
 import ./timeline { Side }
 
-pub fn write(call: PortCall) -> Text {
+pub fn write(call: PortCall, most_tried: Int = interactions.most_tried) -> Text {
   all_periods = periods.divide(call)
   agreed = all_periods.filter(period => period.is_agreed())
   disputed = all_periods.filter(period => not period.is_agreed())
   found = Disputes(call)
-  groups = interactions.find(found)
+  groups = interactions.find(found, most_tried)
   var sections: List<Text> = [
     summary(call),
     section("Agreed periods", agreed_table(call, agreed)),

@@ -1,4 +1,6 @@
+import ./calendar_model { Call, Difference }
 import ./model { read_call }
+import ./report_model { expected_report, groups_of, without_layout }
 
 const terms = """
   currency: EUR
@@ -50,4 +52,24 @@ test "identical accounts have nothing in dispute" {
 
 test "a quoted line can't send control characters to the terminal" {
   expect not with_stoppages("2027-03-01 02:00 to 03:00 crane # \u{1b}[2J").contains("\u{1b}")
+}
+
+// The model's differences. Those that start together may be numbered in any order.
+fn numbered_points(generated: Call) -> List<Difference> {
+  order = Disputes(generated.read()).points.map(point => generated.difference_at(point))
+  generated.differences().sorted_by(point => (point.start, order.find(point) else order.size))
+}
+
+// Every line is compared, so a sum of values can't be printed anywhere.
+test "the whole report is the model's" (generated: Call) {
+  points = numbered_points(generated)
+  expected = expected_report(generated, points, groups_of(generated.links(points)))
+  expect without_layout(write(generated.read())) == expected
+}
+
+test "a set that's too large to try is flagged, and priced as a whole" (generated: Call) {
+  call = generated.read()
+  groups = interactions.find(Disputes(call), limit: 2)
+  expected = expected_report(generated, numbered_points(generated), groups)
+  expect without_layout(write(call, most_tried: 2)) == expected
 }
