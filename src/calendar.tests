@@ -4,7 +4,8 @@ import ./model { read_call }
 
 fn occurrences(times: Str, date: Str) -> List<Text> {
   paris = PortZone.named("Europe/Paris")
-  spans = read_weekly(times).spans(paris, whole_day(paris, read_date(date)))
+  day = whole_day(paris, read_date(date)) else panic("Paris skips no day")
+  spans = read_weekly(times).spans(paris, day)
   spans.map(span => "{paris.show_span(span)}, {span.length() / 60}h")
 }
 

@@ -7,7 +7,7 @@ import ./local_time { PortZone }
 import ./minutes { Length, Minute, Span }
 import ./money { Tariff }
 import ./quantities
-import ./timeline { Mark }
+import ./timeline { Mark, asserts }
 
 pub data Contract {
   currency: Text = "",
@@ -123,22 +123,67 @@ pub fn Contract.recurs(self, fact: Fact) -> Bool {
   @weekly.any(((cause, _)) => fact == :cause(cause))
 }
 
+pub spec fn Contract.takes_notices(self, minute: Int) -> Bool {
+  @office_hours.size == 0 or calendar.is_open(@zone, @office_hours, @holidays, minute)
+}
+
 // When a notice of readiness starts the clock.
 pub fn Contract.clock_start(self, notice: Minute) -> Minute {
+  // It's the turn time after the first minute, from the notice on, in which the office is open.
+  claim result - @turn_time >= notice and @takes_notices(result - @turn_time)
+  claim every minute in notice..result - @turn_time { not @takes_notices(minute) }
+
   if @office_hours.is_empty() { return notice + @turn_time }
   calendar.next_open(@zone, @office_hours, @holidays, notice) + @turn_time
 }
 
+// Whether the contract's calendar puts this fact in both accounts at this minute.
+pub spec fn Contract.fixes(self, fact: Fact, minute: Int) -> Bool {
+  (fact == :cause(holiday_cause) and calendar.is_holiday(@zone, @holidays, minute))
+    or any entry in @weekly { fact == :cause(entry.0) and entry.1.covers(@zone, minute) }
+}
+
 // What the contract's calendar adds to both accounts. It may reach beyond `extent`.
 pub fn Contract.marks(self, extent: Span) -> List<Mark> {
-  var found = @holidays.map(date => Mark {
-    fact: :cause(holiday_cause),
-    span: calendar.whole_day(@zone, date),
-  })
+  // What's said of a minute doesn't depend on how much of the calendar is laid out.
+  claim every mark in result { @fixes_all_of(mark) }
+  claim every fact: Fact, minute: Int {
+    if @fixes(fact, minute) and (extent.covers(minute) or not @recurs(fact)) {
+      asserts(result, fact, minute)
+    }
+  }
 
-  for (cause, times) in @weekly {
-    for span in times.spans(@zone, extent) { found.push(Mark { fact: :cause(cause), span }) }
+  var found = marks_of(holiday_cause, calendar.whole_days(@zone, @holidays))
+  for at, (cause, times) in @weekly {
+    invariant every mark in found { @fixes_all_of(mark) }
+    invariant every minute: Int {
+      if calendar.is_holiday(@zone, @holidays, minute) {
+        asserts(found, :cause(holiday_cause), minute)
+      }
+    }
+
+    invariant every i in 0..at {
+      every minute in extent.start..extent.end {
+        if @weekly[i].1.covers(@zone, minute) { asserts(found, :cause(@weekly[i].0), minute) }
+      }
+    }
+
+    found.append(marks_of(cause, times.spans(@zone, extent)))
   }
 
   found
+}
+
+pub spec fn Contract.fixes_all_of(self, mark: Mark) -> Bool {
+  mark.fact is :cause(_)
+    and every minute in mark.span.start..mark.span.end { @fixes(mark.fact, minute) }
+}
+
+fn marks_of(cause: Str, spans: [Span]) -> List<Mark> {
+  claim every mark in result { mark.fact == :cause(cause) and spans.has(mark.span) }
+  claim every span in spans {
+    any mark in result { mark.fact == :cause(cause) and mark.span == span }
+  }
+
+  spans.map(span => Mark { fact: :cause(cause), span })
 }

@@ -22,6 +22,12 @@ pub fn Slice.facts(self, side: Side) -> [Fact] {
   if side is :owner { @owner } else { @customer }
 }
 
+pub spec fn asserts(marks: [Mark], fact: Fact, minute: Int) -> Bool {
+  any mark in marks {
+    mark.fact == fact and mark.span.start <= minute < mark.span.end
+  }
+}
+
 spec fn asserted_at(marks: [Mark], minute: Int) -> [Fact] {
   marks.filter(mark => mark.span.start <= minute < mark.span.end).map(mark => mark.fact)
 }
