@@ -9,7 +9,38 @@ import ./timeline { Mark }
 // What one line asserts. A notice asserts that the ship waits until the clock starts.
 pub data Entry { mark: Mark, line: Line }
 
-pub data Account { notice: Minute, completed: Minute, entries: List<Entry> }
+pub type Account {
+  pub readonly notice: Minute,
+  pub readonly completed: Minute,
+  pub readonly entries: List<Entry>,
+}
+  // The ship waits at least until its notice, and is done from its completion on.
+  claim @notice <= @completed
+  claim any entry in @entries {
+    entry.mark.fact is :waiting
+      and entry.mark.span.start == earliest
+      and entry.mark.span.end >= @notice
+  }
+  claim any entry in @entries {
+    entry.mark.fact is :completed
+      and entry.mark.span.start == @completed
+      and entry.mark.span.end == latest
+  }
+
+// Whether any line asserts this fact of this minute.
+pub spec fn Account.says(self, fact: Fact, minute: Int) -> Bool {
+  any entry in @entries {
+    entry.mark.fact == fact and entry.mark.span.start <= minute < entry.mark.span.end
+  }
+}
+
+pub spec fn Account.facts_at(self, minute: Int) -> [Fact] {
+  opaque
+
+  claim every fact: Fact { result.has(fact) == @says(fact, minute) }
+
+  timeline.asserted_at(@entries.map(entry => entry.mark), minute)
+}
 
 type Event = notice(Minute) | completed(Minute) | lasting(Mark)
 
@@ -80,10 +111,19 @@ fn read_times(zone: PortZone, words: [Str]) -> (Minute, Minute?, List<Text>) {
   (start, end, words[used..].map(word => Text(word)))
 }
 
-pub fn Account.marks(self) -> List<Mark> { @entries.map(entry => entry.mark) }
+pub fn Account.marks(self) -> List<Mark> {
+  claim every fact: Fact, minute: Int {
+    timeline.asserts(result, fact, minute) == @says(fact, minute)
+  }
+
+  @entries.map(entry => entry.mark)
+}
 
 // The notice, or the first work if that came sooner.
 pub fn Account.began(self) -> Minute {
+  claim result <= @notice
+  claim every minute in earliest..result { @says(:waiting, minute) and not @says(:work, minute) }
+
   var first = @notice
   for entry in @entries {
     if entry.mark.fact is :work { first = min(first, entry.mark.span.start) }

@@ -80,6 +80,7 @@ fn Weekly.occurrence(self, zone: PortZone, day: Int) -> Span? {
 
 // Whether any occurrence from the month before or after covers this minute.
 pub spec fn Weekly.covers(self, zone: PortZone, minute: Int) -> Bool {
+  if minute < minutes.earliest or minute > minutes.latest { return false }
   today = minute.floor_div(per_day)
   any day in today - 31..today + 31 {
     @occurrence(zone, day) is some(span) and span.start <= minute < span.end

@@ -139,14 +139,30 @@ pub fn Contract.clock_start(self, notice: Minute) -> Minute {
 
 // Whether the contract's calendar puts this fact in both accounts at this minute.
 pub spec fn Contract.fixes(self, fact: Fact, minute: Int) -> Bool {
+  opaque
+
+  claim if result { fact is :cause(_) }
+
   (fact == :cause(holiday_cause) and calendar.is_holiday(@zone, @holidays, minute))
     or any entry in @weekly { fact == :cause(entry.0) and entry.1.covers(@zone, minute) }
+}
+
+pub spec fn Contract.facts_at(self, minute: Int) -> [Fact] {
+  opaque
+
+  claim every fact: Fact { result.has(fact) == @fixes(fact, minute) }
+
+  causes = @weekly.map(entry => Fact.cause(entry.0)) + [Fact.cause(holiday_cause)]
+  causes.filter(fact => @fixes(fact, minute))
 }
 
 // What the contract's calendar adds to both accounts. It may reach beyond `extent`.
 pub fn Contract.marks(self, extent: Span) -> List<Mark> {
   // What's said of a minute doesn't depend on how much of the calendar is laid out.
-  claim every mark in result { @fixes_all_of(mark) }
+  claim every fact: Fact, minute: Int {
+    if asserts(result, fact, minute) { @fixes(fact, minute) }
+  }
+
   claim every fact: Fact, minute: Int {
     if @fixes(fact, minute) and (extent.covers(minute) or not @recurs(fact)) {
       asserts(result, fact, minute)
@@ -174,9 +190,8 @@ pub fn Contract.marks(self, extent: Span) -> List<Mark> {
   found
 }
 
-pub spec fn Contract.fixes_all_of(self, mark: Mark) -> Bool {
-  mark.fact is :cause(_)
-    and every minute in mark.span.start..mark.span.end { @fixes(mark.fact, minute) }
+spec fn Contract.fixes_all_of(self, mark: Mark) -> Bool {
+  every minute in mark.span.start..mark.span.end { @fixes(mark.fact, minute) }
 }
 
 fn marks_of(cause: Str, spans: [Span]) -> List<Mark> {

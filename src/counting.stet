@@ -44,6 +44,11 @@ pub fn Rules.base_share(self, facts: [Fact]) -> Share {
 
 // The share of a minute, as the proofs about whole accounts state it.
 pub spec fn lowest_share(rules: Rules, facts: [Fact], is_spent: Bool) -> Int {
+  opaque
+
+  claim 0 <= result <= full
+  claim if is_idle(facts) { result == 0 }
+
   is_running = not facts.has(:waiting)
   base = if facts.has(:completed) {
     0
@@ -59,6 +64,8 @@ pub spec fn lowest_share(rules: Rules, facts: [Fact], is_spent: Bool) -> Int {
 }
 
 spec fn lowest_of(base: Int, exceptions: [Exception], facts: [Fact], is_spent: Bool) -> Int {
+  claim min(base, 0) <= result <= base
+
   rule = exceptions.last() else return base
   others = lowest_of(base, exceptions[..exceptions.size - 1], facts, is_spent)
   is_in_force = (not rule.lapses or not is_spent) and (not rule.unless_used or not facts.has(:work))
@@ -106,6 +113,20 @@ pub proof fn lasting_exceptions_still_apply(rules: Rules, facts: [Fact], rule: E
   claim rules.share(facts, true) <= rule.share
 }
 
+pub spec fn same_facts(a: [Fact], b: [Fact]) -> Bool {
+  every fact: Fact { a.has(fact) == b.has(fact) }
+}
+
+// The clock hasn't started or has stopped, so no cause can make a difference.
+pub spec fn is_idle(facts: [Fact]) -> Bool {
+  facts.has(:completed) or (facts.has(:waiting) and not facts.has(:work))
+}
+
+pub spec fn count_alike(rules: Rules, a: [Fact], b: [Fact]) -> Bool {
+  lowest_share(rules, a, false) == lowest_share(rules, b, false)
+    and lowest_share(rules, a, true) == lowest_share(rules, b, true)
+}
+
 // Listing an event twice, or in another order, changes nothing.
 pub proof fn only_the_set_of_facts_matters(rules: Rules, a: [Fact], b: [Fact]) {
   require every fact in a { b.has(fact) }
@@ -114,4 +135,12 @@ pub proof fn only_the_set_of_facts_matters(rules: Rules, a: [Fact], b: [Fact]) {
   claim every is_spent: Bool {
     lowest_share(rules, a, is_spent) == lowest_share(rules, b, is_spent)
   }
+}
+
+pub proof fn same_or_idle_facts_count_alike(rules: Rules, a: [Fact], b: [Fact]) {
+  require same_facts(a, b) or (is_idle(a) and is_idle(b))
+
+  claim count_alike(rules, a, b)
+
+  if same_facts(a, b) { only_the_set_of_facts_matters(rules, a, b) }
 }

@@ -22,8 +22,17 @@ pub fn Tariff.exact_charge(self, counted: Ticks) -> i128 {
   i128(counted - @allowance) * i128(rate.units)
 }
 
+// The charge in cents, with a half going to whoever is owed it.
+pub spec fn Tariff.cents_for(self, counted: Int) -> Int {
+  rate = if counted > @allowance { @demurrage.units } else { @despatch.units }
+  owed = (2 * (counted - @allowance).abs() * rate + ticks_per_day) / (2 * ticks_per_day)
+  if counted > @allowance { owed } else { -owed }
+}
+
 // What the customer owes. It's negative if the owner owes despatch.
 pub fn Tariff.charge(self, counted: Ticks) -> Money {
+  claim result.units == @cents_for(counted)
+
   // It's the daily rate, pro rata, to the nearest cent.
   claim if counted >= @allowance {
     2 * (result.units * ticks_per_day - (counted - @allowance) * @demurrage.units).abs()

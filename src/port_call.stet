@@ -2,14 +2,42 @@
 import ./account { Account }
 import ./clock { Ticks }
 import ./contract { Contract }
-import ./minutes { Minute, Span }
+import ./counting { Fact, count_alike, is_idle, same_facts }
+import ./minutes { Minute, Span, earliest, latest }
 import ./money { Money }
-import ./timeline { Side, Slice }
+import ./timeline { Mark, Side, Slice, asserted_at, asserts }
 
 pub data PortCall { contract: Contract, owner: Account, customer: Account }
 
 pub fn PortCall.account(self, side: Side) -> read Account {
   if side is :owner { @owner } else { @customer }
+}
+
+// All that one side's account and the contract's calendar say of a minute.
+pub spec fn PortCall.facts_at(self, side: Side, minute: Int) -> [Fact] {
+  opaque
+
+  claim every fact: Fact {
+    result.has(fact) == (@says(side, fact, minute) or @contract.fixes(fact, minute))
+  }
+
+  own = if side is :owner { @owner } else { @customer }
+  own.facts_at(minute) + @contract.facts_at(minute)
+}
+
+pub spec fn PortCall.says(self, side: Side, fact: Fact, minute: Int) -> Bool {
+  if side is :owner { @owner.says(fact, minute) } else { @customer.says(fact, minute) }
+}
+
+// What one side's clock shows as this minute begins. Every figure in the report is claimed in terms
+// of this, which has no slices and no span to lay the calendar over.
+pub spec fn PortCall.clock_at(self, side: Side, end: Int) -> Int {
+  timeline.minute_by_minute(
+    @contract.rules,
+    @contract.tariff.allowance,
+    minute => @facts_at(side, minute),
+    end,
+  )
 }
 
 // From the first notice or work in either account to the later completion.
@@ -33,15 +61,64 @@ fn PortCall.calendar_span(self) -> Span {
   span
 }
 
+fn with_calendar(own: Account, calendar: [Mark]) -> List<Mark> {
+  claim every fact: Fact, minute: Int {
+    asserts(result, fact, minute) == (own.says(fact, minute) or asserts(calendar, fact, minute))
+  }
+
+  own.marks() + calendar
+}
+
 pub fn PortCall.slices(self) -> List<Slice> {
   calendar = @contract.marks(@calendar_span())
-  timeline.cut(@owner.marks() + calendar, @customer.marks() + calendar)
+  timeline.cut(with_calendar(@owner, calendar), with_calendar(@customer, calendar))
 }
 
 pub fn PortCall.time_counted(self, side: Side) -> Ticks {
+  claim result == @clock_at(side, latest)
+
   own = @account(side)
-  calendar = @contract.marks(Span { start: own.began(), end: own.completed })
-  timeline.time_counted(@contract.rules, @contract.tariff.allowance, own.marks() + calendar)
+  rules = @contract.rules
+  allowance = @contract.tariff.allowance
+  span = Span { start: own.began(), end: own.completed }
+  calendar = @contract.marks(span)
+  marks = with_calendar(own, calendar)
+
+  // Outside its own span, an account is idle, so the rest of the calendar doesn't matter.
+  prove every minute in earliest..latest {
+    count_alike(rules, asserted_at(marks, minute), @facts_at(side, minute))
+  } by {
+    spec laid_out = asserted_at(marks, minute)
+    spec meant = @facts_at(side, minute)
+    prove every fact: Fact {
+      meant.has(fact) == (own.says(fact, minute) or @contract.fixes(fact, minute))
+    }
+
+    prove every fact: Fact {
+      laid_out.has(fact) == (own.says(fact, minute) or asserts(calendar, fact, minute))
+    }
+
+    prove if span.covers(minute) {
+      every fact: Fact {
+        asserts(calendar, fact, minute) == @contract.fixes(fact, minute)
+      }
+    }
+
+    prove if span.covers(minute) { same_facts(laid_out, meant) }
+    prove if minute < span.start { is_idle(laid_out) and is_idle(meant) }
+    prove if minute >= span.end { own.says(:completed, minute) }
+    counting.same_or_idle_facts_count_alike(rules, laid_out, meant)
+  }
+
+  proof timeline.alike_diaries_count_the_same(
+    rules,
+    allowance,
+    minute => asserted_at(marks, minute),
+    minute => @facts_at(side, minute),
+    latest,
+  )
+
+  timeline.time_counted(rules, allowance, marks)
 }
 
 pub fn PortCall.spent_at(self, side: Side) -> Minute {
@@ -50,7 +127,11 @@ pub fn PortCall.spent_at(self, side: Side) -> Minute {
   timeline.spent_at(@contract.tariff.allowance, slices, runs)
 }
 
-pub fn PortCall.charge(self, side: Side) -> Money { @contract.tariff.charge(@time_counted(side)) }
+pub fn PortCall.charge(self, side: Side) -> Money {
+  claim result.units == @contract.tariff.cents_for(@clock_at(side, latest))
+
+  @contract.tariff.charge(@time_counted(side))
+}
 
 // It doesn't matter whose account it is, or what the other side says.
 pub proof fn identical_accounts_cost_the_same(
@@ -62,5 +143,17 @@ pub proof fn identical_accounts_cost_the_same(
   require identical(a.contract, b.contract)
   require identical(a.account(a_side), b.account(b_side))
 
-  claim a.charge(a_side) == b.charge(b_side)
+  claim if a.charge(a_side) returns one and b.charge(b_side) returns other { one == other }
+
+  prove every minute in earliest..latest {
+    count_alike(a.contract.rules, a.facts_at(a_side, minute), b.facts_at(b_side, minute))
+  }
+
+  timeline.alike_diaries_count_the_same(
+    a.contract.rules,
+    a.contract.tariff.allowance,
+    minute => a.facts_at(a_side, minute),
+    minute => b.facts_at(b_side, minute),
+    latest,
+  )
 }

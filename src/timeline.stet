@@ -1,6 +1,8 @@
 // Lays the two accounts side by side, and cuts them wherever either one changes.
+part proofs/timeline
+
 import ./clock { Stretch, Ticks }
-import ./counting { Fact, Rules }
+import ./counting { Fact, Rules, count_alike, lowest_share }
 import ./minutes { Minute, Span, earliest, latest }
 
 pub table Side | title: Str {
@@ -18,6 +20,10 @@ pub data Mark { fact: Fact, span: Span }
 // A span in which neither account changes. A fact may be listed more than once.
 pub data Slice { span: Span, owner: List<Fact>, customer: List<Fact> }
 
+pub spec fn Slice.says(self, side: Side) -> [Fact] {
+  if side is :owner { @owner } else { @customer }
+}
+
 pub fn Slice.facts(self, side: Side) -> [Fact] {
   if side is :owner { @owner } else { @customer }
 }
@@ -28,7 +34,11 @@ pub spec fn asserts(marks: [Mark], fact: Fact, minute: Int) -> Bool {
   }
 }
 
-spec fn asserted_at(marks: [Mark], minute: Int) -> [Fact] {
+pub spec fn asserted_at(marks: [Mark], minute: Int) -> [Fact] {
+  opaque
+
+  claim every fact: Fact { result.has(fact) == asserts(marks, fact, minute) }
+
   marks.filter(mark => mark.span.start <= minute < mark.span.end).map(mark => mark.fact)
 }
 
@@ -146,7 +156,9 @@ pub fn cut(owner: [Mark], customer: [Mark]) -> List<Slice> {
 
 pub fn stretches(rules: Rules, slices: [Slice], side: Side) -> List<Stretch> {
   claim result.size == slices.size
-  claim every i in 0..slices.size { is_stretch_of(result[i], rules, slices[i], side) }
+  claim every i in 0..slices.size {
+    is_stretch_of(result[i], rules, slices[i].span, slices[i].says(side))
+  }
 
   slices.map(slice => Stretch(rules, slice.facts(side), slice.span.length()))
 }
@@ -163,92 +175,50 @@ pub fn spent_at(allowance: Ticks, slices: [Slice], runs: [Stretch]) -> Minute {
   latest
 }
 
-// What an account means: the clock at `end`, when each earlier minute has added its one share.
-pub spec fn minute_by_minute(rules: Rules, allowance: Int, marks: [Mark], end: Int) -> Int {
+// What an account means: the clock at `end`, when each earlier minute has added its one share. The
+// diary has the facts of each minute.
+pub spec fn minute_by_minute(
+  rules: Rules,
+  allowance: Int,
+  diary: fn(Int) -> [Fact],
+  end: Int,
+) -> Int {
   decreases max(end - earliest, 0)
+  claim 0 <= result <= max(end - earliest, 0) * counting.full
 
   if end <= earliest { return 0 }
-  before = minute_by_minute(rules, allowance, marks, end - 1)
-  before + counting.lowest_share(rules, asserted_at(marks, end - 1), before >= allowance)
+  before = minute_by_minute(rules, allowance, diary, end - 1)
+  before + lowest_share(rules, diary(end - 1), before >= allowance)
 }
 
 // The time that one account puts on the clock, whatever the other says.
 pub fn time_counted(rules: Rules, allowance: Ticks, marks: [Mark]) -> Ticks {
-  claim result == minute_by_minute(rules, allowance, marks, latest)
+  claim result == minute_by_minute(rules, allowance, minute => asserted_at(marks, minute), latest)
 
   slices = cut(marks, [])
   runs = stretches(rules, slices, :owner)
-  proof slices_add_up(rules, allowance, marks, slices, :owner, runs, latest)
+  prove every i in 0..slices.size {
+    follows(runs[i], rules, slices[i].span, minute => asserted_at(marks, minute))
+  } by {
+    prove every minute in slices[i].span.start..slices[i].span.end {
+      count_alike(rules, slices[i].owner, asserted_at(marks, minute))
+    } by {
+      counting.same_or_idle_facts_count_alike(rules, slices[i].owner, asserted_at(marks, minute))
+    }
+  }
+
+  proof slices_add_up(rules, allowance, minute => asserted_at(marks, minute), slices, runs, latest)
   clock.run(allowance, runs)
 }
 
-spec fn is_stretch_of(stretch: Stretch, rules: Rules, slice: Slice, side: Side) -> Bool {
-  facts = if side is :owner { slice.owner } else { slice.customer }
-  stretch.length == slice.span.end - slice.span.start
-    and stretch.on_laytime == counting.lowest_share(rules, facts, false)
-    and stretch.on_demurrage == counting.lowest_share(rules, facts, true)
+pub spec fn is_stretch_of(stretch: Stretch, rules: Rules, span: Span, facts: [Fact]) -> Bool {
+  stretch.length == span.end - span.start
+    and stretch.on_laytime == lowest_share(rules, facts, false)
+    and stretch.on_demurrage == lowest_share(rules, facts, true)
 }
 
-proof fn slices_add_up(
-  rules: Rules,
-  allowance: Int,
-  marks: [Mark],
-  slices: [Slice],
-  side: Side,
-  runs: [Stretch],
-  end: Int,
-) {
-  require tiles(slices, end), runs.size == slices.size
-  require every i in 0..slices.size {
-    is_true_to(slices[i], side, marks) and is_stretch_of(runs[i], rules, slices[i], side)
-  }
-
-  claim clock.after_stretches(allowance, runs) == minute_by_minute(rules, allowance, marks, end)
-
-  if slices.size > 0 {
-    last = slices.size - 1
-    slices_add_up(
-      rules,
-      allowance,
-      marks,
-      slices[..last],
-      side,
-      runs[..last],
-      slices[last].span.start,
-    )
-    minutes_add_up(rules, allowance, marks, slices[last], side, runs[last], runs[last].length)
-  }
-}
-
-proof fn minutes_add_up(
-  rules: Rules,
-  allowance: Int,
-  marks: [Mark],
-  slice: Slice,
-  side: Side,
-  stretch: Stretch,
-  n: Int,
-) {
-  require is_true_to(slice, side, marks), is_stretch_of(stretch, rules, slice, side)
-  require 0 <= n <= stretch.length
-
-  spec before = minute_by_minute(rules, allowance, marks, slice.span.start)
-  claim clock.after_minutes(allowance, before, stretch, n)
-    == minute_by_minute(rules, allowance, marks, slice.span.start + n)
-
-  if n > 0 {
-    minutes_add_up(rules, allowance, marks, slice, side, stretch, n - 1)
-    facts = if side is :owner { slice.owner } else { slice.customer }
-    listed_facts_count_the_same(rules, facts, marks, slice.span.start + n - 1)
-  }
-}
-
-proof fn listed_facts_count_the_same(rules: Rules, facts: [Fact], marks: [Mark], minute: Int) {
-  require lists_all(facts, marks, minute)
-
-  spec asserted = asserted_at(marks, minute)
-  claim counting.lowest_share(rules, facts, false) == counting.lowest_share(rules, asserted, false)
-  claim counting.lowest_share(rules, facts, true) == counting.lowest_share(rules, asserted, true)
-
-  counting.only_the_set_of_facts_matters(rules, facts, asserted)
+// The stretch has the diary's rates, in every minute of the span.
+pub spec fn follows(stretch: Stretch, rules: Rules, span: Span, diary: fn(Int) -> [Fact]) -> Bool {
+  stretch.length == span.end - span.start
+    and every minute in span.start..span.end { is_stretch_of(stretch, rules, span, diary(minute)) }
 }
