@@ -14,6 +14,8 @@ pub fn Stretch.new(rules: Rules, facts: [Fact], length: Length) -> Stretch {
 
 // The clock after the first `n` minutes of a stretch, each of which adds one share.
 pub spec fn after_minutes(allowance: Int, counted: Int, stretch: Stretch, n: Int) -> Int {
+  claim result >= counted
+
   if n <= 0 { return counted }
   before = after_minutes(allowance, counted, stretch, n - 1)
   before + if before < allowance { stretch.on_laytime } else { stretch.on_demurrage }
@@ -34,6 +36,19 @@ pub fn Stretch.laytime_minutes(self, allowance: Ticks, counted: Ticks) -> Length
   if counted >= allowance { return 0 }
   if counted + @length * @on_laytime < allowance { return @length }
   (allowance - counted).ceil_div(@on_laytime)
+}
+
+// Those minutes are the first ones, since the clock never goes back.
+pub proof fn laytime_comes_first(allowance: Int, counted: Int, stretch: Stretch, split: Int) {
+  require 0 <= split <= stretch.length
+  require split == 0 or counted + (split - 1) * stretch.on_laytime < allowance
+  require split == stretch.length or counted + split * stretch.on_laytime >= allowance
+
+  claim every n in 0..stretch.length {
+    (n < split) == (after_minutes(allowance, counted, stretch, n) < allowance)
+  } by {
+    splits_at(allowance, counted, stretch, min(split, n), n)
+  }
 }
 
 // The clock at the end of this stretch, if it showed `counted` at the start.

@@ -1,6 +1,8 @@
 // A contract and the two accounts of one call, with what each account comes to.
+part proofs/port_call
+
 import ./account { Account }
-import ./clock { Ticks }
+import ./clock { Stretch, Ticks }
 import ./contract { Contract }
 import ./counting { Fact, count_alike, is_idle, same_facts }
 import ./minutes { Minute, Span, earliest, latest }
@@ -40,8 +42,19 @@ pub spec fn PortCall.clock_at(self, side: Side, end: Int) -> Int {
   )
 }
 
+// Both accounts put this minute before the call, or both put it after.
+pub spec fn PortCall.is_outside(self, minute: Int) -> Bool {
+  (@owner.says(:completed, minute) and @customer.says(:completed, minute))
+    or (@owner.says(:waiting, minute)
+      and @customer.says(:waiting, minute)
+      and not @owner.says(:work, minute)
+      and not @customer.says(:work, minute))
+}
+
 // From the first notice or work in either account to the later completion.
 pub fn PortCall.extent(self) -> Span {
+  claim every minute in earliest..latest { result.covers(minute) or @is_outside(minute) }
+
   Span {
     start: min(@owner.began(), @customer.began()),
     end: max(@owner.completed, @customer.completed),
@@ -51,8 +64,24 @@ pub fn PortCall.extent(self) -> Span {
 // The calendar also has to reach any weekly cause that an account records before or after the call.
 // Otherwise the other account would seem to deny it.
 fn PortCall.calendar_span(self) -> Span {
-  var span = @extent()
-  for mark in @owner.marks() + @customer.marks() {
+  claim every minute in earliest..latest { result.covers(minute) or @is_outside(minute) }
+  claim every fact: Fact, minute: Int {
+    if @contract.recurs(fact) and (@owner.says(fact, minute) or @customer.says(fact, minute)) {
+      result.covers(minute)
+    }
+  }
+
+  extent = @extent()
+  marks = with_marks(@owner, @customer.marks())
+  var span = extent
+  for at, mark in marks {
+    invariant span.start <= extent.start and extent.end <= span.end
+    invariant every i in 0..at {
+      if @contract.recurs(marks[i].fact) {
+        span.start <= marks[i].span.start and marks[i].span.end <= span.end
+      }
+    }
+
     if @contract.recurs(mark.fact) {
       span = Span { start: min(span.start, mark.span.start), end: max(span.end, mark.span.end) }
     }
@@ -61,17 +90,58 @@ fn PortCall.calendar_span(self) -> Span {
   span
 }
 
-fn with_calendar(own: Account, calendar: [Mark]) -> List<Mark> {
+fn with_marks(own: Account, more: [Mark]) -> List<Mark> {
   claim every fact: Fact, minute: Int {
-    asserts(result, fact, minute) == (own.says(fact, minute) or asserts(calendar, fact, minute))
+    asserts(result, fact, minute) == (own.says(fact, minute) or asserts(more, fact, minute))
   }
 
-  own.marks() + calendar
+  own.marks() + more
+}
+
+// The slice has each side's facts for this minute. Outside the call, it may leave one of the
+// calendar's off both sides.
+pub spec fn PortCall.is_shown_by(self, slice: Slice, minute: Int) -> Bool {
+  every fact: Fact {
+    (slice.owner.has(fact) == @facts_at(:owner, minute).has(fact)
+        and slice.customer.has(fact) == @facts_at(:customer, minute).has(fact))
+      or (@is_outside(minute)
+        and @contract.fixes(fact, minute)
+        and not slice.owner.has(fact)
+        and not slice.customer.has(fact))
+  }
+}
+
+pub spec fn PortCall.is_cut_into(self, slices: [Slice]) -> Bool {
+  timeline.tiles(slices, latest) and every i in 0..slices.size {
+    every minute in slices[i].span.start..slices[i].span.end { @is_shown_by(slices[i], minute) }
+  }
 }
 
 pub fn PortCall.slices(self) -> List<Slice> {
+  claim @is_cut_into(result)
+
   calendar = @contract.marks(@calendar_span())
-  timeline.cut(with_calendar(@owner, calendar), with_calendar(@customer, calendar))
+  owner = with_marks(@owner, calendar)
+  customer = with_marks(@customer, calendar)
+  slices = timeline.cut(owner, customer)
+  prove every i in 0..slices.size {
+    every minute in slices[i].span.start..slices[i].span.end { @is_shown_by(slices[i], minute) }
+  } by {
+    prove every fact: Fact { slices[i].owner.has(fact) == asserts(owner, fact, minute) }
+    prove every fact: Fact {
+      slices[i].customer.has(fact) == asserts(customer, fact, minute)
+    }
+
+    prove every fact: Fact {
+      asserts(calendar, fact, minute) == @contract.fixes(fact, minute)
+        or (@is_outside(minute)
+          and @contract.fixes(fact, minute)
+          and not @owner.says(fact, minute)
+          and not @customer.says(fact, minute))
+    }
+  }
+
+  slices
 }
 
 pub fn PortCall.time_counted(self, side: Side) -> Ticks {
@@ -82,7 +152,7 @@ pub fn PortCall.time_counted(self, side: Side) -> Ticks {
   allowance = @contract.tariff.allowance
   span = Span { start: own.began(), end: own.completed }
   calendar = @contract.marks(span)
-  marks = with_calendar(own, calendar)
+  marks = with_marks(own, calendar)
 
   // Outside its own span, an account is idle, so the rest of the calendar doesn't matter.
   prove every minute in earliest..latest {
@@ -122,9 +192,15 @@ pub fn PortCall.time_counted(self, side: Side) -> Ticks {
 }
 
 pub fn PortCall.spent_at(self, side: Side) -> Minute {
+  claim every minute in earliest..latest {
+    (minute >= result) == (@clock_at(side, minute) >= @contract.tariff.allowance)
+  }
+
   slices = @slices()
   runs = timeline.stretches(@contract.rules, slices, side)
-  timeline.spent_at(@contract.tariff.allowance, slices, runs)
+  spent = timeline.spent_at(@contract.tariff.allowance, slices, runs)
+  proof spent_by_the_clock(self, side, slices, runs, spent)
+  spent
 }
 
 pub fn PortCall.charge(self, side: Side) -> Money {

@@ -163,12 +163,50 @@ pub fn stretches(rules: Rules, slices: [Slice], side: Side) -> List<Stretch> {
   slices.map(slice => Stretch(rules, slice.facts(side), slice.span.length()))
 }
 
+// There's a stretch for each slice, of the same length.
+pub spec fn lines_up(slices: [Slice], runs: [Stretch]) -> Bool {
+  tiles(slices, latest)
+    and runs.size == slices.size
+    and every i in 0..slices.size { runs[i].length == slices[i].span.end - slices[i].span.start }
+}
+
+// The clock `n` minutes into the stretch at this position.
+pub spec fn clock_within(allowance: Int, runs: [Stretch], at: Int, n: Int) -> Int {
+  if at < 0 or at >= runs.size { return 0 }
+  clock.after_minutes(allowance, clock.after_stretches(allowance, runs[..at]), runs[at], n)
+}
+
+pub spec fn is_spent_from(spent: Int, allowance: Int, slices: [Slice], runs: [Stretch]) -> Bool {
+  runs.size == slices.size and every i in 0..runs.size {
+    every n in 0..runs[i].length {
+      (slices[i].span.start + n >= spent) == (clock_within(allowance, runs, i, n) >= allowance)
+    }
+  }
+}
+
 // The first minute that begins with no allowance left, or `latest` if some is always left.
 pub fn spent_at(allowance: Ticks, slices: [Slice], runs: [Stretch]) -> Minute {
+  claim if lines_up(slices, runs) { is_spent_from(result, allowance, slices, runs) }
+
   var counted = 0
   for at, stretch in runs {
+    invariant counted == clock.after_stretches(allowance, runs[..at])
+    invariant every i in 0..at {
+      every n in 0..runs[i].length { clock_within(allowance, runs, i, n) < allowance }
+    }
+
     on_laytime = stretch.laytime_minutes(allowance, counted)
-    if on_laytime < stretch.length { return slices[at].span.start + on_laytime }
+    proof clock.laytime_comes_first(allowance, counted, stretch, on_laytime)
+    if on_laytime < stretch.length {
+      prove if lines_up(slices, runs) {
+        is_spent_from(slices[at].span.start + on_laytime, allowance, slices, runs)
+      } by {
+        once_spent_always_spent(allowance, slices, runs, at, on_laytime)
+      }
+
+      return slices[at].span.start + on_laytime
+    }
+
     counted = stretch.advance(allowance, counted)
   }
 

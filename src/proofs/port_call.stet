@@ -1,0 +1,58 @@
+// Why the slices, whose calendar covers the whole call, agree with each side's own clock.
+part of port_call
+
+pub proof fn shown_facts_count_alike(call: PortCall, side: Side, slice: Slice, minute: Int) {
+  require call.is_shown_by(slice, minute)
+
+  claim count_alike(call.contract.rules, slice.says(side), call.facts_at(side, minute))
+
+  prove if call.is_outside(minute) {
+    is_idle(slice.says(side)) and is_idle(call.facts_at(side, minute))
+  }
+
+  counting.same_or_idle_facts_count_alike(
+    call.contract.rules,
+    slice.says(side),
+    call.facts_at(side, minute),
+  )
+}
+
+proof fn spent_by_the_clock(
+  call: PortCall,
+  side: Side,
+  slices: [Slice],
+  runs: [Stretch],
+  spent: Int,
+) {
+  spec rules = call.contract.rules
+  spec allowance = call.contract.tariff.allowance
+
+  require call.is_cut_into(slices), timeline.is_spent_from(spent, allowance, slices, runs)
+  require every i in 0..slices.size {
+    timeline.is_stretch_of(runs[i], rules, slices[i].span, slices[i].says(side))
+  }
+
+  claim every minute in earliest..latest {
+    (minute >= spent) == (call.clock_at(side, minute) >= allowance)
+  } by {
+    timeline.spent_by_the_diary(
+      rules,
+      allowance,
+      at => call.facts_at(side, at),
+      slices,
+      runs,
+      spent,
+      minute,
+    )
+  }
+
+  prove every i in 0..slices.size {
+    timeline.follows(runs[i], rules, slices[i].span, minute => call.facts_at(side, minute))
+  } by {
+    prove every minute in slices[i].span.start..slices[i].span.end {
+      count_alike(rules, slices[i].says(side), call.facts_at(side, minute))
+    } by {
+      shown_facts_count_alike(call, side, slices[i], minute)
+    }
+  }
+}
