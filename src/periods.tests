@@ -1,6 +1,5 @@
 import ./calendar_model { Call }
 import ./model { Story, Terms, call_of, horizon }
-import ./timeline { Side }
 
 test "the periods and the charges match the model, minute by minute" (
   terms: Terms,

@@ -42,6 +42,11 @@ pub spec fn PortCall.clock_at(self, side: Side, end: Int) -> Int {
   )
 }
 
+// What this minute adds to one side's clock.
+pub spec fn PortCall.gain(self, side: Side, minute: Int) -> Int {
+  @clock_at(side, minute + 1) - @clock_at(side, minute)
+}
+
 // Both accounts put this minute before the call, or both put it after.
 pub spec fn PortCall.is_outside(self, minute: Int) -> Bool {
   (@owner.says(:completed, minute) and @customer.says(:completed, minute))

@@ -56,3 +56,15 @@ proof fn spent_by_the_clock(
     }
   }
 }
+
+pub proof fn nothing_counts_outside(call: PortCall, side: Side, start: Int, end: Int) {
+  require earliest <= start <= end, every minute in start..end { call.is_outside(minute) }
+  decreases end - start
+
+  claim call.clock_at(side, end) == call.clock_at(side, start)
+
+  if start < end {
+    nothing_counts_outside(call, side, start, end - 1)
+    prove is_idle(call.facts_at(side, end - 1))
+  }
+}
