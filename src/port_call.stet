@@ -31,6 +31,11 @@ pub spec fn PortCall.says(self, side: Side, fact: Fact, minute: Int) -> Bool {
   if side is :owner { @owner.says(fact, minute) } else { @customer.says(fact, minute) }
 }
 
+// This side has the fact at this minute, and the other doesn't.
+pub spec fn PortCall.says_alone(self, side: Side, fact: Fact, minute: Int) -> Bool {
+  @facts_at(side, minute).has(fact) and not @facts_at(side.other(), minute).has(fact)
+}
+
 // What one side's clock shows as this minute begins. Every figure in the report is claimed in terms
 // of this, which has no slices and no span to lay the calendar over.
 pub spec fn PortCall.clock_at(self, side: Side, end: Int) -> Int {
@@ -118,7 +123,10 @@ pub spec fn PortCall.is_shown_by(self, slice: Slice, minute: Int) -> Bool {
 
 pub spec fn PortCall.is_cut_into(self, slices: [Slice]) -> Bool {
   timeline.tiles(slices, latest) and every i in 0..slices.size {
-    every minute in slices[i].span.start..slices[i].span.end { @is_shown_by(slices[i], minute) }
+    slices[i].span.start < slices[i].span.end
+      and every minute in slices[i].span.start..slices[i].span.end {
+        @is_shown_by(slices[i], minute)
+      }
   }
 }
 

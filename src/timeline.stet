@@ -138,6 +138,7 @@ proof fn covering_marks_are_listed(marks: [Mark], current: [Mark], facts: [Fact]
 
 pub fn cut(owner: [Mark], customer: [Mark]) -> List<Slice> {
   claim tiles(result, latest)
+  claim every slice in result { slice.span.start < slice.span.end }
   claim every slice in result { is_true_to(slice, :owner, owner) }
   claim every slice in result { is_true_to(slice, :customer, customer) }
 
