@@ -1,12 +1,12 @@
 // The points on which the accounts differ, and what the clock shows as they're settled.
-part proofs/points
+part proofs/points, proofs/concessions
 
 import ./clock { Stretch, Ticks }
-import ./counting { Fact, Rules }
-import ./minutes { Minute, Span, latest }
+import ./counting { Fact, Rules, count_alike, is_idle, same_facts }
+import ./minutes { Minute, Span, earliest, latest }
 import ./money { Money, Tariff }
 import ./port_call { PortCall }
-import ./timeline { Side, Slice }
+import ./timeline { Side, Slice, is_stretch_of }
 
 // An unbroken span in which just one account asserts a fact.
 pub data Point { fact: Fact, asserted_by: Side, span: Span, first_slice: Size, last_slice: Size }
@@ -45,26 +45,50 @@ pub type Disputes {
   pub readonly slices: List<Slice>,
   pub readonly points: List<Point>,  // These are in the order that they start.
   points_by_slice: List<List<Size>>,
+  pub readonly call: ProofOnly<PortCall>,
 }
+  claim identical(@rules, @call.contract.rules) and identical(@tariff, @call.contract.tariff)
+  claim are_points_of(@points, @slices, @call)
+  claim indexes(@points_by_slice, @points, @slices.size)
 
 pub fn Disputes.new(call: PortCall) -> Disputes {
-  claim lists_differences(result.points, call)
+  claim identical(result.call, call) and lists_differences(result.points, call)
 
   slices = call.slices()
   points = find_points(slices)
   proof slices_show_every_difference(call, slices, points)
-  var points_by_slice = List.filled(slices.size, List<Size>())
-  for index, point in points {
-    for at in point.first_slice..=point.last_slice { points_by_slice[at].push(index) }
-  }
-
+  points_by_slice = index_by_slice(points, slices.size)
   Disputes {
     rules: call.contract.rules,
     tariff: call.contract.tariff,
     slices,
     points,
     points_by_slice,
+    call: proof_only(call),
   }
+}
+
+fn index_by_slice(points: [Point], count: Size) -> List<List<Size>> {
+  claim indexes(result, points, count)
+
+  var found = List.filled(count, List<Size>())
+  for index, point in points {
+    invariant indexes(found, points[..index], count)
+
+    for at in point.first_slice..point.last_slice + 1 {
+      invariant found.size == count and every slice in 0..count {
+        every other: Size {
+          found[slice].has(other)
+            == ((other < index and points[other].first_slice <= slice <= points[other].last_slice)
+              or (other == index and point.first_slice <= slice < at))
+        }
+      }
+
+      found[at].push(index)
+    }
+  }
+
+  found
 }
 
 // Events of one kind pair up where they overlap, and each part that's left over is a point. So it
@@ -133,24 +157,61 @@ fn Pairing.add(edit self, slices: [Slice], at: Size, side: Side, fact: Fact) {
 pub type Settlement { pub readonly winners: List<Side>, pub readonly stretches: List<Stretch> }
 
 pub fn Disputes.settle(self, winner: fn(Point) -> Side) -> Settlement {
+  claim @is_up_to_date(result)
+  claim every i in 0..@points.size { result.winners[i] == winner(@points[i]) }
+
   winners = @points.map(winner)
   Settlement { winners, stretches: List.filled_by(@slices.size, at => @stretch(at, winners)) }
 }
 
 pub fn Disputes.award(self, edit settlement: Settlement, point: Size, winner: Side) {
+  proved require @is_up_to_date(settlement)
+
+  claim @is_up_to_date(settlement)
+  claim settlement.winners == (old settlement).winners.with_item_at(point, winner)
+
+  spec before = settlement
   settlement.winners[point] = winner
-  for at in @points[point].first_slice..=@points[point].last_slice {
+  first = @points[point].first_slice
+  for at in first..@points[point].last_slice + 1 {
+    invariant settlement.stretches.size == @slices.size
+    invariant every i in 0..@slices.size {
+      if first <= i < at {
+        @is_stretch_under(settlement.stretches[i], i, settlement.winners)
+      } else {
+        settlement.stretches[i] == before.stretches[i]
+      }
+    }
+
     settlement.stretches[at] = @stretch(at, settlement.winners)
+  }
+
+  prove every at in 0..@slices.size {
+    @is_stretch_under(settlement.stretches[at], at, settlement.winners)
+  } by {
+    if at < first or at > @points[point].last_slice {
+      other_slices_stand(self, before.stretches[at], at, before.winners, settlement.winners, point)
+    }
   }
 }
 
 fn Disputes.stretch(self, at: Size, winners: [Side]) -> Stretch {
+  claim @is_stretch_under(result, at, winners)
+
   slice = @slices[at]
   var facts = slice.owner.filter(fact => slice.customer.has(fact))
-  for index in @points_by_slice[at] {
+  for done, index in @points_by_slice[at] {
+    invariant every fact: Fact {
+      facts.has(fact)
+        == ((slice.owner.has(fact) and slice.customer.has(fact))
+          or any i in 0..done { @wins(winners, @points_by_slice[at][i], fact) })
+    }
+
     if winners[index] == @points[index].asserted_by { facts.push(@points[index].fact) }
   }
 
+  prove same_facts(facts, @facts_under(winners, at))
+  proof counting.same_or_idle_facts_count_alike(@rules, facts, @facts_under(winners, at))
   Stretch(@rules, facts, slice.span.length())
 }
 
@@ -161,15 +222,117 @@ pub fn Disputes.time_counted(self, settlement: Settlement) -> Ticks {
 // A side's charge before and after it gives way.
 pub data Concession { before: Money, after: Money }
 
+pub spec fn Disputes.is_conceded(self, conceded: [Size], fact: Fact, minute: Int) -> Bool {
+  any i in 0..@points.size {
+    conceded.has(i)
+      and @points[i].fact == fact
+      and @points[i].span.start <= minute < @points[i].span.end
+  }
+}
+
+// A side's facts for one minute, once it has taken the other's word on these points.
+pub spec fn Disputes.facts_conceding(self, side: Side, conceded: [Size], minute: Int) -> [Fact] {
+  opaque
+
+  claim every fact: Fact {
+    result.has(fact)
+      == @call.facts_at(
+        if @is_conceded(conceded, fact, minute) { side.other() } else { side },
+        minute,
+      ).has(fact)
+  }
+
+  @call.facts_at(side, minute).filter(fact => not @is_conceded(conceded, fact, minute))
+    + @call.facts_at(side.other(), minute).filter(fact => @is_conceded(conceded, fact, minute))
+}
+
+pub spec fn Disputes.clock_conceding(self, side: Side, conceded: [Size]) -> Int {
+  timeline.minute_by_minute(
+    @rules,
+    @tariff.allowance,
+    minute => @facts_conceding(side, conceded, minute),
+    latest,
+  )
+}
+
 // What happens to this side's charge if it concedes each set of points, and nothing else.
 pub fn Disputes.price(self, side: Side, sets: [List<Size>]) -> List<Concession> {
+  claim result.size == sets.size
+  claim every concession in result {
+    concession.before.units == @tariff.cents_for(@call.clock_at(side, latest))
+  }
+
+  claim every i in 0..sets.size {
+    result[i].after.units == @tariff.cents_for(@clock_conceding(side, sets[i]))
+  }
+
+  claim every i in 0..sets.size {
+    if every point in 0..@points.size { sets[i].has(point) } {
+      result[i].after.units == @tariff.cents_for(@call.clock_at(side.other(), latest))
+    }
+  } by {
+    conceding_everything_gives_the_other_clock(self, side, sets[i])
+  }
+
   var settlement = @settle(_ => side), priced = List<Concession>()
   before = @tariff.charge(@time_counted(settlement))
-  for conceded in sets {
-    for point in conceded { @award(edit settlement, point, side.other()) }
+  proof settlement_runs_as_conceded(self, settlement, side, [])
+  proof conceding_nothing_changes_nothing(self, side)
+  for done, conceded in sets {
+    invariant @is_up_to_date(settlement) and every winner in settlement.winners { winner == side }
+    invariant priced.size == done and every i in 0..done {
+      priced[i].before == before
+        and priced[i].after.units == @tariff.cents_for(@clock_conceding(side, sets[i]))
+    }
+
+    @award_all(edit settlement, conceded, side.other())
+    proof settlement_runs_as_conceded(self, settlement, side, conceded)
     priced.push(Concession { before, after: @tariff.charge(@time_counted(settlement)) })
-    for point in conceded { @award(edit settlement, point, side) }
+    @award_all(edit settlement, conceded, side)
   }
 
   priced
+}
+
+fn Disputes.award_all(self, edit settlement: Settlement, points: [Size], winner: Side) {
+  proved require @is_up_to_date(settlement)
+
+  claim @is_up_to_date(settlement)
+  claim every i in 0..@points.size {
+    settlement.winners[i] == if points.has(i) { winner } else { (old settlement).winners[i] }
+  }
+
+  for done, point in points {
+    invariant @is_up_to_date(settlement)
+    invariant every i in 0..@points.size {
+      settlement.winners[i]
+        == if points[..done].has(i) { winner } else { (old settlement).winners[i] }
+    }
+
+    @award(edit settlement, point, winner)
+  }
+}
+
+// Every concession starts from that side's charge in the summary, and conceding every point arrives
+// at the other side's.
+pub proof fn concessions_lead_from_one_charge_to_the_other(
+  call: PortCall,
+  side: Side,
+  sets: [List<Size>],
+  at: Size,
+) {
+  require at < sets.size
+
+  claim if Disputes(call) returns found
+      and found.price(side, sets) returns priced
+      and call.charge(side) returns own {
+    priced[at].before == own
+  }
+
+  claim if Disputes(call) returns found
+      and found.price(side, sets) returns priced
+      and call.charge(side.other()) returns other
+      and every point in 0..found.points.size { sets[at].has(point) } {
+    priced[at].after == other
+  }
 }
