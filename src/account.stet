@@ -42,6 +42,24 @@ pub spec fn Account.facts_at(self, minute: Int) -> [Fact] {
   timeline.asserted_at(@entries.map(entry => entry.mark), minute)
 }
 
+// What it is for accounts to be identical: they say the same of every minute.
+pub spec fn Account.agrees_with(self, other: Account) -> Bool {
+  every fact: Fact, minute: Int { @says(fact, minute) == other.says(fact, minute) }
+}
+
+// So the order of the lines, their numbers, their comments and any repeats make no difference.
+pub proof fn the_same_events_agree(a: Account, b: Account) {
+  require every entry in a.entries {
+    any other in b.entries { other.mark == entry.mark }
+  }
+
+  require every entry in b.entries {
+    any other in a.entries { other.mark == entry.mark }
+  }
+
+  claim a.agrees_with(b)
+}
+
 type Event = notice(Minute) | completed(Minute) | lasting(Mark)
 
 pub fn read(terms: Contract, text: Str) -> Account {

@@ -336,3 +336,13 @@ pub proof fn concessions_lead_from_one_charge_to_the_other(
     priced[at].after == other
   }
 }
+
+pub proof fn identical_accounts_have_no_point(call: PortCall) {
+  require call.owner.agrees_with(call.customer)
+
+  claim if Disputes(call) returns found { found.points.size == 0 }
+
+  if Disputes(call) returns found and found.points.first() is some(point) {
+    prove call.says_alone(point.asserted_by, point.fact, point.span.start)
+  }
+}

@@ -172,3 +172,27 @@ fn add_period(edit periods: List<Period>, take next: Period, call: ProofOnly<Por
     periods.push(next)
   }
 }
+
+pub proof fn identical_accounts_have_no_disputed_period(call: PortCall) {
+  require call.owner.agrees_with(call.customer)
+
+  claim if divide(call) returns periods {
+    every period in periods { period.is_agreed() }
+  }
+
+  prove every minute: Int {
+    call.clock_at(:owner, minute) == call.clock_at(:customer, minute)
+  } by {
+    port_call.identical_accounts_keep_the_same_time(call, :owner, call, :customer, minute)
+  }
+
+  prove every minute in earliest..latest {
+    call.gain(:owner, minute) == call.gain(:customer, minute)
+  }
+
+  if divide(call) returns periods {
+    prove every period in periods { period.is_agreed() } by {
+      prove call.gain(:owner, period.span.start) == call.gain(:customer, period.span.start)
+    }
+  }
+}

@@ -230,19 +230,9 @@ pub proof fn identical_accounts_cost_the_same(
   b_side: Side,
 ) {
   require identical(a.contract, b.contract)
-  require identical(a.account(a_side), b.account(b_side))
+  require a.account(a_side).agrees_with(b.account(b_side))
 
   claim if a.charge(a_side) returns one and b.charge(b_side) returns other { one == other }
 
-  prove every minute in earliest..latest {
-    count_alike(a.contract.rules, a.facts_at(a_side, minute), b.facts_at(b_side, minute))
-  }
-
-  timeline.alike_diaries_count_the_same(
-    a.contract.rules,
-    a.contract.tariff.allowance,
-    minute => a.facts_at(a_side, minute),
-    minute => b.facts_at(b_side, minute),
-    latest,
-  )
+  identical_accounts_keep_the_same_time(a, a_side, b, b_side, latest)
 }

@@ -1,3 +1,4 @@
+import random
 import ./calendar_model { Call, Difference }
 import ./model { read_call }
 import ./report_model { expected_report, groups_of, without_layout }
@@ -11,6 +12,9 @@ const terms = """
   """
 
 const bare = "2027-03-01 00:00 notice\n2027-03-01 23:00 completed\n"
+
+const nothing_in_dispute =
+  "Disputed periods\n================\nNone.\n\nPoints in dispute\n=================\nNone.\n"
 
 fn with_stoppages(stoppages: Str) -> Text { write(read_call(terms, bare, bare + stoppages)) }
 
@@ -45,9 +49,7 @@ test "every point is flagged in a set that's too large to try" {
 }
 
 test "identical accounts have nothing in dispute" {
-  expect with_stoppages("").ends_with(
-    "Disputed periods\n================\nNone.\n\nPoints in dispute\n=================\nNone.\n"
-  )
+  expect with_stoppages("").ends_with(nothing_in_dispute)
 }
 
 test "a quoted line can't send control characters to the terminal" {
@@ -72,4 +74,36 @@ test "a set that's too large to try is flagged, and priced as a whole" (generate
   groups = interactions.find(Disputes(call), limit: 2)
   expected = expected_report(generated, numbered_points(generated), groups)
   expect without_layout(write(call, most_tried: 2)) == expected
+}
+
+// The owner's account, with its lines shuffled, and some of them split, repeated or commented on.
+fn retold(generated: Call, seed: u64) -> Text {
+  var rng = random.new(seed), lines = List<Text>()
+  for index, entry in generated.entries(:owner) {
+    is_lasting = entry.name is not "waiting" | "completed"
+    if is_lasting and entry.end - entry.start > 1 and rng.below(2) == 0 {
+      times =
+        [entry.start, entry.start + 1, entry.end].map(hour => generated.terms.port.show(hour * 60))
+      lines.push("{times[0]} to {times[1]} {entry.name.upper_ascii()}")
+      lines.push("{times[1]} to {times[2]} {entry.name}")
+    } else {
+      lines.push("{entry.source}  # page {index}")
+    }
+
+    if entry.name != "completed" and rng.below(2) == 0 { lines.push(entry.source) }
+  }
+
+  rng.shuffle(edit lines)
+  lines.join("\n\n")
+}
+
+test "the same events, however they're written, leave nothing in dispute" (
+  generated: Call,
+  seed: u64,
+) {
+  contract = generated.terms.text()
+  own = generated.text(:owner)
+  text = write(read_call(contract, own, retold(generated, seed)))
+  expect text == write(read_call(contract, own, own))
+  expect text.contains("The two charges are the same.") and text.ends_with(nothing_in_dispute)
 }

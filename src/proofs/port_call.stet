@@ -68,3 +68,37 @@ pub proof fn nothing_counts_outside(call: PortCall, side: Side, start: Int, end:
     prove is_idle(call.facts_at(side, end - 1))
   }
 }
+
+pub proof fn identical_accounts_keep_the_same_time(
+  a: PortCall,
+  a_side: Side,
+  b: PortCall,
+  b_side: Side,
+  end: Int,
+) {
+  require identical(a.contract, b.contract)
+  require every fact: Fact, minute: Int {
+    a.says(a_side, fact, minute) == b.says(b_side, fact, minute)
+  }
+
+  claim a.clock_at(a_side, end) == b.clock_at(b_side, end)
+
+  spec rules = a.contract.rules
+  prove every minute in earliest..end {
+    count_alike(rules, a.facts_at(a_side, minute), b.facts_at(b_side, minute))
+  } by {
+    counting.same_or_idle_facts_count_alike(
+      rules,
+      a.facts_at(a_side, minute),
+      b.facts_at(b_side, minute),
+    )
+  }
+
+  timeline.alike_diaries_count_the_same(
+    rules,
+    a.contract.tariff.allowance,
+    minute => a.facts_at(a_side, minute),
+    minute => b.facts_at(b_side, minute),
+    end,
+  )
+}
