@@ -69,11 +69,37 @@ test "the whole report is the model's" (generated: Call) {
   expect without_layout(write(generated.read())) == expected
 }
 
-test "a set that's too large to try is flagged, and priced as a whole" (generated: Call) {
+type SmallLimit = Int where 1 <= it <= 2
+
+test "a set that's too large to try is flagged, and priced as a whole" (
+  generated: Call,
+  limit: SmallLimit,
+) {
   call = generated.read()
-  groups = interactions.find(Disputes(call), limit: 2)
+  groups = interactions.find(Disputes(call), limit)
   expected = expected_report(generated, numbered_points(generated), groups)
-  expect without_layout(write(call, most_tried: 2)) == expected
+  expect without_layout(write(call, most_tried: limit)) == expected
+}
+
+test "each flag names its own group, whether or not that was tried in full" {
+  stoppages = [
+    "02:00 to 04:00 crane",
+    "03:00 to 05:00 strike",
+    "10:00 to 15:00 strike",
+    "11:00 to 12:00 crane",
+    "13:00 to 14:00 crane",
+  ]
+  customer = bare + stoppages.map(event => "2027-03-01 {event}\n").join("")
+  lines = without_layout(write(read_call(terms, bare, customer), most_tried: 2))
+  expect lines.filter(line => line.starts_with("DON'T ADD") or line.starts_with("Group")) == [
+    "DON'T ADD: its value depends on point 2 (group 1)",
+    "DON'T ADD: its value depends on point 1 (group 1)",
+    "DON'T ADD: its value may depend on other points in group 2",
+    "DON'T ADD: its value may depend on other points in group 2",
+    "DON'T ADD: its value may depend on other points in group 2",
+    "Group 1: points 1 and 2",
+    "Group 2: points 3, 4 and 5",
+  ]
 }
 
 // The owner's account, with its lines shuffled, and some of them split, repeated or commented on.
