@@ -29,6 +29,20 @@ test "weekly times follow the port's clocks when they change" {
   expect occurrences("Sun 02:00 to 02:30", "2027-03-28").is_empty()
 }
 
+test "the longest weekly time leaves no gap, even in the zones that are furthest from UTC" {
+  port = PortZone.named(each("Etc/GMT-14", "Etc/GMT+12", "Pacific/Kiritimati", "Pacific/Kwajalein"))
+
+  // The last two moved across the date line in these years.
+  years = Span {
+    start: port.reaches(read_date("1993-01-01"), 0),
+    end: port.reaches(read_date("1996-01-01"), 0),
+  }
+
+  spans = read_weekly("Sat 00:00 to Fri 24:00").spans(port, years)
+  expect spans[0].covers(years.start) and spans[spans.size - 1].covers(years.end - 1)
+  for at in 1..spans.size { expect spans[at - 1].end == spans[at].start }
+}
+
 test "malformed weekly times are refused" {
   text = each(
     "",
