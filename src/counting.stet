@@ -31,6 +31,11 @@ pub fn Exception.applies(self, facts: [Fact], is_spent: Bool) -> Bool {
   claim if @lapses and is_spent { not result }
   claim if @unless_used and facts.has(:work) { not result }
 
+  // Nothing else lifts an exception.
+  claim if facts.has(:cause(@cause)) and not result {
+    (@lapses and is_spent) or (@unless_used and facts.has(:work))
+  }
+
   is_lifted = (@lapses and is_spent) or (@unless_used and facts.has(:work))
   facts.has(:cause(@cause)) and not is_lifted
 }

@@ -18,6 +18,10 @@ pub data Tariff {
 
 // What the customer owes before rounding, in cents times `ticks_per_day`.
 pub fn Tariff.exact_charge(self, counted: Ticks) -> i128 {
+  // The flags are found from this, so it has to be the amount that the printed charge is rounded
+  // from.
+  claim 2 * (@cents_for(counted) * ticks_per_day - result).abs() <= ticks_per_day
+
   rate = if counted > @allowance { @demurrage } else { @despatch }
   i128(counted - @allowance) * i128(rate.units)
 }
