@@ -106,13 +106,6 @@ pub fn Weekly.spans(self, zone: PortZone, extent: Span) -> List<Span> {
   var found = List<Span>()
   first = extent.start.floor_div(per_day) - most_days_after
   for day in first..extent.end.ceil_div(per_day) + most_days_before {
-    invariant every span in found {
-      span.start < span.end
-        and span.start < extent.end
-        and extent.start < span.end
-        and every minute in span.start..span.end { @covers(zone, minute) }
-    }
-
     invariant every done in first..day {
       if @occurrence(zone, done) is some(span) and span.overlaps(extent) { found.has(span) }
     }
@@ -140,15 +133,7 @@ pub fn whole_days(zone: PortZone, holidays: [time.Date]) -> List<Span> {
   }
 
   var days = List<Span>()
-  for at, date in holidays {
-    invariant every i in 0..at {
-      if whole_day(zone, holidays[i]) is some(day) { days.has(day) }
-    }
-
-    invariant every day in days {
-      any other in holidays { whole_day(zone, other) == day }
-    }
-
+  for date in holidays {
     if whole_day(zone, date) is some(day) { days.push(day) }
   }
 
@@ -197,17 +182,7 @@ fn first_opening(zone: PortZone, hours: [Weekly], week: Span) -> Minute? {
   }
 
   var soonest: Minute? = none
-  for at, times in hours {
-    invariant if soonest is some(first) {
-      week.start <= first <= week.end and any other in hours { other.covers(zone, first) }
-    }
-
-    invariant every i in 0..at {
-      every minute in week.start..week.end {
-        if hours[i].covers(zone, minute) { soonest is some(first) and first <= minute }
-      }
-    }
-
+  for times in hours {
     span = times.spans(zone, week).min_by(span => span.start) else continue
     opening = max(span.start, week.start)
     soonest = min(opening, soonest else opening)

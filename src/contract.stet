@@ -171,13 +171,6 @@ pub fn Contract.marks(self, extent: Span) -> List<Mark> {
 
   var found = marks_of(holiday_cause, calendar.whole_days(@zone, @holidays))
   for at, (cause, times) in @weekly {
-    invariant every mark in found { @fixes_all_of(mark) }
-    invariant every minute: Int {
-      if calendar.is_holiday(@zone, @holidays, minute) {
-        asserts(found, :cause(holiday_cause), minute)
-      }
-    }
-
     invariant every i in 0..at {
       every minute in extent.start..extent.end {
         if @weekly[i].1.covers(@zone, minute) { asserts(found, :cause(@weekly[i].0), minute) }
@@ -188,10 +181,6 @@ pub fn Contract.marks(self, extent: Span) -> List<Mark> {
   }
 
   found
-}
-
-spec fn Contract.fixes_all_of(self, mark: Mark) -> Bool {
-  every minute in mark.span.start..mark.span.end { @fixes(mark.fact, minute) }
 }
 
 fn marks_of(cause: Str, spans: [Span]) -> List<Mark> {

@@ -146,6 +146,4 @@ pub proof fn same_or_idle_facts_count_alike(rules: Rules, a: [Fact], b: [Fact]) 
   require same_facts(a, b) or (is_idle(a) and is_idle(b))
 
   claim count_alike(rules, a, b)
-
-  if same_facts(a, b) { only_the_set_of_facts_matters(rules, a, b) }
 }

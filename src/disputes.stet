@@ -73,19 +73,7 @@ fn index_by_slice(points: [Point], count: Size) -> List<List<Size>> {
 
   var found = List.filled(count, List<Size>())
   for index, point in points {
-    invariant indexes(found, points[..index], count)
-
-    for at in point.first_slice..point.last_slice + 1 {
-      invariant found.size == count and every slice in 0..count {
-        every other: Size {
-          found[slice].has(other)
-            == ((other < index and points[other].first_slice <= slice <= points[other].last_slice)
-              or (other == index and point.first_slice <= slice < at))
-        }
-      }
-
-      found[at].push(index)
-    }
+    for at in point.first_slice..point.last_slice + 1 { found[at].push(index) }
   }
 
   found
@@ -102,9 +90,6 @@ fn find_points(slices: [Slice]) -> List<Point> {
   var pairing = Pairing {}
   for at in 0..slices.size {
     invariant pairing.is_sound(slices, at)
-    invariant every done in 0..at {
-      every side: Side { has_all_of(pairing.points, slices, done, side) }
-    }
 
     pairing.add_side(slices, at, :owner)
     pairing.add_side(slices, at, :customer)
@@ -123,7 +108,6 @@ fn Pairing.add_side(edit self, slices: [Slice], at: Size, side: Side) {
   claim has_all_of(@points, slices, at, side)
 
   for done, fact in slices[at].facts(side) {
-    invariant @is_sound(slices, at + 1) and keeps(@points, old @points)
     invariant every i in 0..done {
       if differs(slices[at], side, slices[at].says(side)[i]) {
         is_listed(@points, slices[at].says(side)[i], at)
@@ -174,7 +158,6 @@ pub fn Disputes.award(self, edit settlement: Settlement, point: Size, winner: Si
   settlement.winners[point] = winner
   first = @points[point].first_slice
   for at in first..@points[point].last_slice + 1 {
-    invariant settlement.stretches.size == @slices.size
     invariant every i in 0..@slices.size {
       if first <= i < at {
         @is_stretch_under(settlement.stretches[i], i, settlement.winners)
@@ -278,12 +261,9 @@ pub fn Disputes.price(self, side: Side, sets: [List<Size>]) -> List<Concession> 
   before = @tariff.charge(@time_counted(settlement))
   proof settlement_runs_as_conceded(self, settlement, side, [])
   proof conceding_nothing_changes_nothing(self, side)
-  for done, conceded in sets {
+  for conceded in sets {
+    // Each set starts from the side's own account, since the last one was taken back.
     invariant @is_up_to_date(settlement) and every winner in settlement.winners { winner == side }
-    invariant priced.size == done and every i in 0..done {
-      priced[i].before == before
-        and priced[i].after.units == @tariff.cents_for(@clock_conceding(side, sets[i]))
-    }
 
     @award_all(edit settlement, conceded, side.other())
     proof settlement_runs_as_conceded(self, settlement, side, conceded)
@@ -302,15 +282,7 @@ fn Disputes.award_all(self, edit settlement: Settlement, points: [Size], winner:
     settlement.winners[i] == if points.has(i) { winner } else { (old settlement).winners[i] }
   }
 
-  for done, point in points {
-    invariant @is_up_to_date(settlement)
-    invariant every i in 0..@points.size {
-      settlement.winners[i]
-        == if points[..done].has(i) { winner } else { (old settlement).winners[i] }
-    }
-
-    @award(edit settlement, point, winner)
-  }
+  for point in points { @award(edit settlement, point, winner) }
 }
 
 // Every concession starts from that side's charge in the summary, and conceding every point arrives

@@ -113,9 +113,10 @@ pub fn divide(call: PortCall) -> List<Period> {
 
   var periods = List<Period>(), start = extent.start, at = 0
   while start < extent.end {
-    invariant tiles(periods, extent.start, start) and extent.start <= start <= extent.end
+    // The periods so far reach `start`, and each agrees with both clocks.
+    invariant tiles(periods, extent.start, start)
+      and every period in periods { period.is_true_to(call) }
     invariant 0 <= at < slices.size and slices[at].span.start <= start
-    invariant every period in periods { period.is_true_to(call) }
 
     while slices[at].span.end <= start {
       invariant 0 <= at < slices.size and slices[at].span.start <= start
@@ -184,10 +185,6 @@ pub proof fn identical_accounts_have_no_disputed_period(call: PortCall) {
     call.clock_at(:owner, minute) == call.clock_at(:customer, minute)
   } by {
     port_call.identical_accounts_keep_the_same_time(call, :owner, call, :customer, minute)
-  }
-
-  prove every minute in earliest..latest {
-    call.gain(:owner, minute) == call.gain(:customer, minute)
   }
 
   if divide(call) returns periods {

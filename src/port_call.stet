@@ -85,7 +85,6 @@ fn PortCall.calendar_span(self) -> Span {
   marks = with_marks(@owner, @customer.marks())
   var span = extent
   for at, mark in marks {
-    invariant span.start <= extent.start and extent.end <= span.end
     invariant every i in 0..at {
       if @contract.recurs(marks[i].fact) {
         span.start <= marks[i].span.start and marks[i].span.end <= span.end
@@ -141,17 +140,6 @@ pub fn PortCall.slices(self) -> List<Slice> {
     every minute in slices[i].span.start..slices[i].span.end { @is_shown_by(slices[i], minute) }
   } by {
     prove every fact: Fact { slices[i].owner.has(fact) == asserts(owner, fact, minute) }
-    prove every fact: Fact {
-      slices[i].customer.has(fact) == asserts(customer, fact, minute)
-    }
-
-    prove every fact: Fact {
-      asserts(calendar, fact, minute) == @contract.fixes(fact, minute)
-        or (@is_outside(minute)
-          and @contract.fixes(fact, minute)
-          and not @owner.says(fact, minute)
-          and not @customer.says(fact, minute))
-    }
   }
 
   slices
@@ -171,26 +159,11 @@ pub fn PortCall.time_counted(self, side: Side) -> Ticks {
   prove every minute in earliest..latest {
     count_alike(rules, asserted_at(marks, minute), @facts_at(side, minute))
   } by {
-    spec laid_out = asserted_at(marks, minute)
-    spec meant = @facts_at(side, minute)
-    prove every fact: Fact {
-      meant.has(fact) == (own.says(fact, minute) or @contract.fixes(fact, minute))
-    }
-
-    prove every fact: Fact {
-      laid_out.has(fact) == (own.says(fact, minute) or asserts(calendar, fact, minute))
-    }
-
-    prove if span.covers(minute) {
-      every fact: Fact {
-        asserts(calendar, fact, minute) == @contract.fixes(fact, minute)
-      }
-    }
-
-    prove if span.covers(minute) { same_facts(laid_out, meant) }
-    prove if minute < span.start { is_idle(laid_out) and is_idle(meant) }
-    prove if minute >= span.end { own.says(:completed, minute) }
-    counting.same_or_idle_facts_count_alike(rules, laid_out, meant)
+    counting.same_or_idle_facts_count_alike(
+      rules,
+      asserted_at(marks, minute),
+      @facts_at(side, minute),
+    )
   }
 
   proof timeline.alike_diaries_count_the_same(

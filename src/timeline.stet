@@ -116,24 +116,7 @@ fn Cursor.move_to(edit self, minute: Minute) -> (List<Fact>, Minute) {
   prove every i in @begun..@marks.size { until <= @marks[i].span.start }
   prove every i in 0..@begun { @marks[i].span.end <= minute or @current.has(@marks[i]) }
 
-  prove every later in minute..until { lists_all(facts, @marks, later) } by {
-    covering_marks_are_listed(@marks, @current, facts, later)
-  }
-
   (facts, until)
-}
-
-proof fn covering_marks_are_listed(marks: [Mark], current: [Mark], facts: [Fact], minute: Int) {
-  require facts == current.map(mark => mark.fact)
-  require every mark in current {
-    marks.has(mark) and mark.span.start <= minute < mark.span.end
-  }
-
-  require every mark in marks {
-    if mark.span.start <= minute < mark.span.end { current.has(mark) }
-  }
-
-  claim lists_all(facts, marks, minute)
 }
 
 pub fn cut(owner: [Mark], customer: [Mark]) -> List<Slice> {
@@ -192,9 +175,6 @@ pub fn spent_at(allowance: Ticks, slices: [Slice], runs: [Stretch]) -> Minute {
   var counted = 0
   for at, stretch in runs {
     invariant counted == clock.after_stretches(allowance, runs[..at])
-    invariant every i in 0..at {
-      every n in 0..runs[i].length { clock_within(allowance, runs, i, n) < allowance }
-    }
 
     on_laytime = stretch.laytime_minutes(allowance, counted)
     proof clock.laytime_comes_first(allowance, counted, stretch, on_laytime)

@@ -123,11 +123,6 @@ proof fn fact_follows_its_point(
         i == only
       }
     }
-
-    prove found.is_conceded(conceded, fact, minute) == conceded.has(only)
-    prove found.upholds(winners, at, fact) == found.wins(winners, only, fact)
-  } else {
-    prove not differs(slice, :owner, fact) and not differs(slice, :customer, fact)
   }
 }
 
@@ -157,8 +152,6 @@ proof fn settled_minute_counts_as_conceded(
     fact_follows_its_point(found, winners, side, conceded, at, minute, fact)
   }
 
-  prove if found.call.is_outside(minute) { is_idle(amended) and is_idle(settled) }
-  prove if not found.call.is_outside(minute) { same_facts(settled, amended) }
   counting.same_or_idle_facts_count_alike(found.rules, settled, amended)
 }
 
@@ -236,16 +229,6 @@ proof fn conceding_everything_gives_the_other_clock(found: Disputes, side: Side,
   require every point in 0..found.points.size { conceded.has(point) }
 
   claim found.clock_conceding(side, conceded) == found.call.clock_at(side.other(), latest)
-
-  prove lists_differences(found.points, found.call)
-  prove every minute in earliest..latest {
-    every fact: Fact {
-      if found.call.says_alone(:owner, fact, minute)
-          or found.call.says_alone(:customer, fact, minute) {
-        found.is_conceded(conceded, fact, minute)
-      }
-    }
-  }
 
   same_facts_give_that_clock(found, side, conceded, side.other())
 }

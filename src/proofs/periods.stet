@@ -41,8 +41,5 @@ proof fn even_gains_add_up(call: PortCall, side: Side, share: Int, start: Int, e
 
   claim call.clock_at(side, end) - call.clock_at(side, start) == (end - start) * share
 
-  if start < end {
-    even_gains_add_up(call, side, share, start, end - 1)
-    prove call.gain(side, end - 1) == share
-  }
+  if start < end { even_gains_add_up(call, side, share, start, end - 1) }
 }

@@ -71,8 +71,6 @@ proof fn slices_and_minutes_agree(point: Point, slices: [Slice], at: Int, minute
 
   claim (point.first_slice <= at <= point.last_slice)
     == (point.span.start <= minute < point.span.end)
-
-  timeline.slices_are_in_order(slices, latest)
 }
 
 proof fn slices_show_every_difference(call: PortCall, slices: [Slice], points: [Point]) {
@@ -90,7 +88,6 @@ proof fn slices_show_every_difference(call: PortCall, slices: [Slice], points: [
   } by {
     spec at = timeline.slice_at(slices, minute)
     slices_and_minutes_agree(point, slices, at, minute)
-    shown_differences_are_real(call, slices[at], minute)
   }
 
   prove every side: Side, fact: Fact, minute: Minute {
@@ -101,9 +98,7 @@ proof fn slices_show_every_difference(call: PortCall, slices: [Slice], points: [
     }
   } by {
     spec at = timeline.slice_at(slices, minute)
-    shown_differences_are_real(call, slices[at], minute)
     prove has_all_of(points, slices, at, side)
-    prove is_listed(points, fact, at)
     prove every i in 0..points.size {
       (points[i].first_slice <= at <= points[i].last_slice)
         == (points[i].span.start <= minute < points[i].span.end)
@@ -113,8 +108,4 @@ proof fn slices_show_every_difference(call: PortCall, slices: [Slice], points: [
   }
 
   timeline.slices_are_in_order(slices, latest)
-  prove every point in points { point.span.start < point.span.end }
-  prove every j in 0..points.size {
-    every i in 0..j { are_in_order(points[i], points[j]) }
-  }
 }

@@ -6,10 +6,6 @@ pub proof fn shown_facts_count_alike(call: PortCall, side: Side, slice: Slice, m
 
   claim count_alike(call.contract.rules, slice.says(side), call.facts_at(side, minute))
 
-  prove if call.is_outside(minute) {
-    is_idle(slice.says(side)) and is_idle(call.facts_at(side, minute))
-  }
-
   counting.same_or_idle_facts_count_alike(
     call.contract.rules,
     slice.says(side),
@@ -63,10 +59,7 @@ pub proof fn nothing_counts_outside(call: PortCall, side: Side, start: Int, end:
 
   claim call.clock_at(side, end) == call.clock_at(side, start)
 
-  if start < end {
-    nothing_counts_outside(call, side, start, end - 1)
-    prove is_idle(call.facts_at(side, end - 1))
-  }
+  if start < end { nothing_counts_outside(call, side, start, end - 1) }
 }
 
 pub proof fn identical_accounts_keep_the_same_time(

@@ -37,7 +37,6 @@ proof fn minutes_add_up(
 
   if n > 0 {
     minutes_add_up(rules, allowance, diary, span, stretch, n - 1)
-    prove is_stretch_of(stretch, rules, span, diary(span.start + n - 1))
   }
 }
 
@@ -86,32 +85,6 @@ pub spec fn slice_at(slices: [Slice], minute: Int) -> Int {
   }
 }
 
-proof fn clock_never_goes_back(allowance: Int, runs: [Stretch], from: Int, to: Int) {
-  require 0 <= from <= to <= runs.size
-
-  claim clock.after_stretches(allowance, runs[..from])
-    <= clock.after_stretches(allowance, runs[..to])
-
-  if from < to { clock_never_goes_back(allowance, runs, from, to - 1) }
-}
-
-proof fn later_minutes_count_no_less(
-  allowance: Int,
-  counted: Int,
-  stretch: Stretch,
-  from: Int,
-  to: Int,
-) {
-  require 0 <= from <= to
-
-  claim clock.after_minutes(allowance, counted, stretch, from)
-    <= clock.after_minutes(allowance, counted, stretch, to)
-
-  if from < to {
-    later_minutes_count_no_less(allowance, counted, stretch, from, to - 1)
-  }
-}
-
 proof fn once_spent_always_spent(
   allowance: Int,
   slices: [Slice],
@@ -130,21 +103,7 @@ proof fn once_spent_always_spent(
 
   claim is_spent_from(slices[at].span.start + split, allowance, slices, runs)
 
-  slices_are_in_order(slices, latest)
-  later_minutes_count_no_less(
-    allowance,
-    clock.after_stretches(allowance, runs[..at]),
-    runs[at],
-    split,
-    runs[at].length,
-  )
-  prove clock_within(allowance, runs, at, split) >= allowance
-  prove clock.after_stretches(allowance, runs[..at + 1]) >= allowance
-  prove every i in at + 1..runs.size {
-    clock.after_stretches(allowance, runs[..i]) >= allowance
-  } by {
-    clock_never_goes_back(allowance, runs, at + 1, i)
-  }
+  prove every i in at + 1..runs.size { clock.after_stretches(allowance, runs[..i]) >= allowance }
 }
 
 pub proof fn spent_by_the_diary(
@@ -166,6 +125,4 @@ pub proof fn spent_by_the_diary(
   spec span = slices[at].span
   slices_add_up(rules, allowance, diary, slices[..at], runs[..at], span.start)
   minutes_add_up(rules, allowance, diary, span, runs[at], minute - span.start)
-  prove clock_within(allowance, runs, at, minute - span.start)
-    == minute_by_minute(rules, allowance, diary, minute)
 }
