@@ -11,6 +11,8 @@ pub table Side | title: Str {
 }
 
 pub fn Side.other(self) -> Side {
+  claim result != self
+
   if self is :owner { :customer } else { :owner }
 }
 
