@@ -9,14 +9,16 @@
 ## What must always hold
 1. Each minute counts once, at its applicable rate, however many exceptions overlap.
 2. An exception that lapses takes nothing off once the allowance is spent, and one that always applies still does.
-3. Identical accounts produce identical charges, and a side's charge depends only on its own account and the contract.
-4. Every minute of the call is in exactly one agreed or disputed period.
-5. The value of a point is what the charge really moves by when that point alone is conceded.
+3. Identical accounts produce identical charges and no dispute, however their lines are ordered, divided or commented. A side's charge depends only on its own account and the contract.
+4. Every minute of the call is in exactly one agreed or disputed period, and a side's periods add up to its time counted.
+5. The value of a point is what the charge really moves by when that point alone is conceded. It starts from that side's charge in the summary, and conceding every point arrives at the other side's.
 6. Disputes that affect each other are flagged, and their separate values are never presented as a total.
 7. A line that can't be understood is refused. It's never skipped or guessed at.
 
 ## Other rules
 - A period includes the minute at its start and not the one at its end, so a notice at closing time waits until the office next opens.
+- A weekly time or a holiday begins and ends when the port's clocks first reach its times, even if they skip or repeat them.
+- An account may record a weekly cause or a holiday itself. That's a point only where the contract's calendar doesn't have it, whether during the call or outside it.
 - Between the clock's start and completion, time counts whether or not anyone works.
 - The minute in which the allowance runs out counts at its laytime rate. Exceptions lapse from the next minute.
 - Turn time is elapsed time. It runs through weekends, holidays and rain.

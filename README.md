@@ -45,15 +45,21 @@ An account needs a `notice` and a `completed`. Any other event is `work`, or a c
 - If more than 14 points might affect each other, there are too many combinations to try. They're all flagged, and the report says "may".
 
 ## What's proved, and what's tested
-Proved, for any rules and events once they've been read:
-- The time counted for an account is what you'd get by going through it a minute at a time, and counting each minute once, at the lowest rate that applies to it.
-- An exception that lapses takes nothing off once the allowance is spent, and one that always applies still does.
-- A charge is the daily rate, pro rata, to the nearest cent. A customer who stays within the allowance never pays.
-- Identical accounts have identical charges, whichever side gives them and whatever the other side says.
-- The periods follow one another from the start of the call to its end, with no gap or overlap.
+The proofs start once the files have been read, and stop before the figures are put into words. They hold for any contract and events, in any run that doesn't panic.
+
+Proved:
+- **Time counted.** It's what you'd get by going through the account and the contract's calendar a minute at a time, and counting each minute once, at the lowest rate that applies to it.
+- **Exceptions.** One that lapses takes nothing off once the allowance is spent, and one that always applies still does. The allowance is spent from the first minute that begins with none left.
+- **Charges.** A charge is the daily rate, pro rata, to the nearest cent. A customer who stays within the allowance never pays.
+- **Identical accounts.** Accounts that say the same of every minute have the same charge, whichever side gives them and whatever the other side says. Side by side, they have no disputed period and no point. The order of the events, their line numbers, their comments and any repeats make no difference.
+- **Periods.** They follow one another with no gap or overlap, and a side's periods add up to its time counted. Each has the rate at which that side's clock runs in every one of its minutes, and is agreed just if the two rates are equal.
+- **Points.** Every difference between the accounts is in exactly one point. A point is an unbroken stretch of one difference, and has nothing else.
+- **Concessions.** The figure for a point or a group is the charge of that side's account, counted a minute at a time, with the other side's word taken on just those points. It's measured from that side's charge in the summary, and conceding every point arrives at the other side's.
+- **The calendar.** No weekly time or holiday in the call is missed or made up, so the summary, the periods and the points all count the same ones. A notice takes effect in the first minute from then on that the office is open. Turning one day's local times into minutes is only tested.
 
 Only tested:
-- Against a separate minute-by-minute model, on generated calls: what each period counts for, the pairing, the value of each concession, and which points affect each other.
-- By examples: reading the files, time zones, the calendar, when a notice starts the clock, and the report's wording.
+- Against separate slow models, on generated calls: which points affect each other, and every line of the report apart from its layout. So that's what shows that each value, flag and group is printed under the right point, that the right causes and source lines are named, and that no sum is printed. These calls have weekly times, holidays, office hours and seven changes of the clocks.
+- On generated calls and by examples: reading the files, which includes starting an account's clock from its earliest notice, and time zones.
+- By examples: refusing a line that can't be understood, the exit codes and the report's layout.
 
-Overflow and indexes are checked at run time.
+Checked at run time: overflow, indexes, and that a weekly time starts no more than a day before its date does in UTC and ends within eight days of it, which the calendar's proof relies on.
