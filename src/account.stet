@@ -140,6 +140,8 @@ pub fn Account.marks(self) -> List<Mark> {
 // The notice, or the first work if that came sooner.
 pub fn Account.began(self) -> Minute {
   claim result <= @notice
+  claim result == @notice
+    or any entry in @entries { entry.mark.fact is :work and entry.mark.span.start == result }
   claim every minute in earliest..result { @says(:waiting, minute) and not @says(:work, minute) }
 
   var first = @notice
