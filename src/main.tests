@@ -59,3 +59,10 @@ test "a missing file or operand exits with 2" with scenarios {
     expect run_command("contract owner").exit_code == 2
   })
 }
+
+test "a comment doesn't swallow the event after a word processor's line break" with scenarios {
+  with_example(() => {
+    write_file("pasted", example_owner.replace("page 12\n", "page 12\u{2028}"))
+    expect run_command("contract pasted owner").stdout.contains("The two charges are the same.")
+  })
+}
