@@ -133,3 +133,42 @@ test "the same events, however they're written, leave nothing in dispute" (
   expect text == write(read_call(contract, own, own))
   expect text.contains("The two charges are the same.") and text.ends_with(nothing_in_dispute)
 }
+
+// All that Unicode says must break a line.
+const line_breaks: List<Text> = [
+  "\n",
+  "\r\n",
+  "\r",
+  "\u{b}",
+  "\u{c}",
+  "\u{85}",
+  "\u{2028}",
+  "\u{2029}",
+]
+
+// The same lines with any of those after each, and comments beside and between some of them.
+fn rebroken(text: Str, edit rng: random.Rng) -> Text {
+  var written = ""
+  for line in text.lines() {
+    written.add(line)
+    for _ in 0..=rng.below(2) {
+      if rng.below(2) == 0 { written.add(" # see the log") }
+      written.add(line_breaks[rng.below(line_breaks.size)])
+    }
+  }
+
+  written
+}
+
+// The quoted lines are left out, since their numbers and comments differ.
+fn findings(report: Str) -> List<Text> {
+  without_layout(report).filter(line => not line.contains(", line "))
+}
+
+test "no term or event is lost, however its lines are broken" (generated: Call, seed: u64) {
+  var rng = random.new(seed)
+  contract = rebroken(generated.terms.text(), edit rng)
+  owner = rebroken(generated.text(:owner), edit rng)
+  customer = rebroken(generated.text(:customer), edit rng)
+  expect findings(write(read_call(contract, owner, customer))) == findings(write(generated.read()))
+}
