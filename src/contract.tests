@@ -1,5 +1,7 @@
 import ./counting { full }
 import ./lines { Invalid }
+import ./model { read_call }
+import ./port_call { PortCall }
 
 const least = "currency: USD\nallowance: 72h\ndemurrage: 24,000 per day\n"
 
@@ -83,4 +85,33 @@ test "a notice outside office hours takes effect when the office next opens" {
   expect start_after("2027-03-05", "17:00") == "2027-03-06 14:00"
   expect start_after("2027-03-06", "12:00") == "2027-03-09 14:00"
   expect start_after("2027-03-08", "10:00") == "2027-03-09 14:00"
+}
+
+fn at_11_000_per_day(cargo: Str, account: Str) -> PortCall {
+  terms = """
+    currency: USD
+    allowance: {cargo} at 11,000 per day
+    demurrage: 24,000 per day
+    exception: rain, 0%, until spent
+    """
+  read_call(terms, account, account)
+}
+
+test "a charge is rounded once, though the allowance isn't a round time" {
+  // Four days less 30/11 is 14/11 of a day, which costs 30,545.4545...
+  call = at_11_000_per_day("30,000", "2027-03-01 00:00 notice\n2027-03-05 00:00 completed")
+  expect call.charge(:owner) == 30_545.45
+}
+
+test "an exception doesn't lapse while a sliver of the allowance is left" {
+  // This allows a thousandth of a second more than 52h 22m, and the rain starts just before that.
+  call = at_11_000_per_day(
+    "24,001.389",
+    """
+      2027-03-01 00:00 notice
+      2027-03-03 04:22 to 2027-03-04 04:22 rain
+      2027-03-04 05:22 completed
+      """,
+  )
+  expect call.charge(:owner) == 1000
 }
