@@ -97,6 +97,16 @@ pub table Rate | cents: Int {
   nothing      | 0
 }
 
+// At the fastest, a kilo more or less moves the allowance by about a thousandth of a second.
+pub table Loading | kilos_per_day: Int {
+  odd             | 833_333
+  usual           | 11_000_000
+  fast            | 70_000_000
+}
+
+// A cargo that takes about as long to load as the hours and minutes that are allowed.
+pub data Cargo { loading: Loading, extra_kilos: Quarters }
+
 pub type FewTimes = List<Times> where it.size <= 2
 pub type Holidays = List<Holiday> where it.size <= 3
 
@@ -104,6 +114,7 @@ pub data Terms {
   port: Port,
   allowance_hours: Hour,
   allowance_minutes: Quarters,
+  cargo: Cargo?,
   turn_time: Quarters,
   early_work: Quarters,
   is_demurrage_odd: Bool,
@@ -128,13 +139,32 @@ fn Terms.demurrage(self) -> Rate {
   if @is_demurrage_odd { :odd } else { :round }
 }
 
-// In quarters of a minute, as is all time on the model's clock.
-pub fn Terms.allowance(self) -> Int { (@allowance_hours * 60 + @allowance_minutes) * 4 }
+fn Terms.minutes_allowed(self) -> Int { @allowance_hours * 60 + @allowance_minutes }
+
+fn Terms.kilos(self, cargo: Cargo) -> Int {
+  @minutes_allowed() * cargo.loading.kilos_per_day / (24 * 60) + cargo.extra_kilos
+}
+
+// The model's clock counts quarters of a minute. The allowance is in this many parts of a quarter.
+pub fn Terms.parts(self) -> Int { @cargo?.loading.kilos_per_day else 1 }
+
+pub fn Terms.allowance(self) -> Int {
+  if @cargo is some(cargo) { @kilos(cargo) * quarters_per_day } else { @minutes_allowed() * 4 }
+}
+
+fn tonnes(kilos: Int) -> Text {
+  "{(kilos / 1000).with_commas()}.{(kilos % 1000).zero_pad(3)}"
+}
+
+fn Terms.allowance_text(self) -> Text {
+  cargo = @cargo else return "{@minutes_allowed()}m"
+  "{tonnes(@kilos(cargo))} at {tonnes(cargo.loading.kilos_per_day)} per day"
+}
 
 fn Rate.text(self) -> Text { "{@cents / 100}.{(@cents % 100).zero_pad(2)} per day" }
 
 pub fn Terms.text(self) -> Text {
-  var text = "currency: X\nzone: {@port.zone}\nallowance: {@allowance() / 4}m\n"
+  var text = "currency: X\nzone: {@port.zone}\nallowance: {@allowance_text()}\n"
   text.add("demurrage: {@demurrage().text()}\ndespatch: {@despatch.text()}\n")
   text.add("turn time: {@turn_time}h\nearly work: {@early_work}/4\n")
   for (cause, clause) in @exceptions() {
@@ -263,13 +293,15 @@ pub data Run { counted: Int, spent_at: Int? }
 
 pub fn Terms.run(self, diary: [Set<Text>]) -> Run {
   allowance = @allowance()
+  parts = @parts()
   var counted = 0, spent_at: Int? = none
   for hour, names in diary {
     on_laytime = @rate(names, false)
     on_demurrage = @rate(names, true)
     for minute in 0..60 {
-      if spent_at is none and counted >= allowance { spent_at = hour * 60 + minute }
-      counted += if counted < allowance { on_laytime } else { on_demurrage }
+      is_spent = counted * parts >= allowance
+      if spent_at is none and is_spent { spent_at = hour * 60 + minute }
+      counted += if is_spent { on_demurrage } else { on_laytime }
     }
   }
 
@@ -280,15 +312,16 @@ pub fn Run.is_spent(self, minute: Int) -> Bool { @spent_at is some(spent) and mi
 
 const quarters_per_day = 24 * 60 * 4
 
-// The charge before rounding, in cents times `quarters_per_day`.
+// The charge before rounding, in cents times the parts in a day.
 pub fn Terms.exact_charge(self, diary: [Set<Text>]) -> Int {
-  over = @run(diary).counted - @allowance()
+  over = @run(diary).counted * @parts() - @allowance()
   over * if over > 0 { @demurrage().cents } else { @despatch.cents }
 }
 
 pub fn Terms.cents(self, diary: [Set<Text>]) -> Int {
   exact = @exact_charge(diary)
-  exact.sign() * ((exact.abs() + quarters_per_day / 2) / quarters_per_day)
+  per_day = quarters_per_day * @parts()
+  exact.sign() * ((exact.abs() + per_day / 2) / per_day)
 }
 
 // From the first notice or work to the last completion, in hours.

@@ -43,9 +43,11 @@ fn charge(cents: Int) -> Text {
   "{money(cents)} {if cents < 0 { "despatch" } else { "demurrage" }}"
 }
 
-fn length(quarters: Int) -> Text {
-  parts: List<Text> = ["", ".25", ".50", ".75"]
-  "{quarters / 240}h {(quarters / 4 % 60).zero_pad(2)}{parts[quarters % 4]}m"
+// The time is in quarters of a minute, or in so many parts of one.
+fn length(time: Int, parts: Int = 1) -> Text {
+  hundredths = (50 * time + parts) / (2 * parts)
+  minutes = "{(hundredths / 100 % 60).zero_pad(2)}.{(hundredths % 100).zero_pad(2)}"
+  "{hundredths / 6000}h {minutes.trim_suffix(".00")}m"
 }
 
 fn span(port: Port, start: Int, end: Int) -> Text {
@@ -84,11 +86,11 @@ fn summary(call: Call) -> List<Text> {
       some(minute) => terms.port.show(minute)
     }),
     both("Loading completed", side => terms.port.show(call.completed(side) * 60)),
-    both("Time allowed", _ => length(terms.allowance())),
+    both("Time allowed", _ => length(terms.allowance(), terms.parts())),
     both("Time counted", side => length(runs[Int(side)].counted)),
     both("Balance", side => {
-      over = runs[Int(side)].counted - terms.allowance()
-      if over > 0 { "{length(over)} over" } else { "{length(-over)} saved" }
+      over = runs[Int(side)].counted * terms.parts() - terms.allowance()
+      "{length(over.abs(), terms.parts())} {if over > 0 { "over" } else { "saved" }}"
     }),
     both("Charge", side => charge(cents[Int(side)])),
     if gap == 0 {
