@@ -26,7 +26,8 @@
 - Two notices that start the clock at the same minute aren't a point. The summary shows both.
 - A difference is listed as a point even if no money turns on it.
 - An account is refused if it completes twice, completes before its notice, or has work after completion.
+- An allowance that's given as a cargo and a rate isn't rounded, though it's shown to a hundredth of a minute.
 - Each charge is rounded once, to the cent, with a half going up. A concession's value is the difference between two such charges, so points that don't affect each other can still miss the gap between the accounts by a cent or so each.
 - Any of Unicode's line breaks ends a line and its comment, including a form feed or a word processor's soft break. Line numbers count only LF, CR and CR LF.
 - Names of terms, causes and days ignore case.
-- Years run from 1900 to 2999, an allowance or a turn time is at most a century, and a daily rate is at most 10,000,000,000. These keep the arithmetic exact. So does refusing a fraction such as 1/11: whole percentages and fractions down to tenths all work.
+- Years run from 1900 to 2999, an allowance or a turn time is at most a century, a daily rate is at most 10,000,000,000, and a loading rate at most 1,000,000,000. These keep the arithmetic exact. So does refusing a fraction such as 1/11: whole percentages and fractions down to tenths all work.

@@ -2,8 +2,10 @@
 import ./counting { Fact, Rules, Share }
 import ./minutes { Length }
 
+pub const most_ticks = (minutes.latest - minutes.earliest) * counting.full
+
 // Time on the clock, in the ticks that a Share is made of.
-pub type Ticks = Int where 0 <= it <= (minutes.latest - minutes.earliest) * counting.full
+pub type Ticks = Int where 0 <= it <= most_ticks
 
 // A run of minutes in which nothing changes, unless the allowance runs out.
 pub data Stretch { length: Length, on_laytime: Share, on_demurrage: Share }

@@ -1,5 +1,6 @@
 // The contract's file, which has a line such as "allowance: 72h" for each term.
 import time
+import ./allowance { Allowance }
 import ./calendar { Weekly }
 import ./counting { Exception, Fact, Rules }
 import ./lines { Line, invalid }
@@ -11,7 +12,7 @@ import ./timeline { Mark, asserts }
 
 pub data Contract {
   currency: Text = "",
-  tariff: Tariff = Tariff { allowance: 0, demurrage: 0 },
+  tariff: Tariff = Tariff { allowance: Allowance { ticks: 0 }, demurrage: 0 },
   rules: Rules = Rules {},
   turn_time: Length = 0,
   zone: PortZone = PortZone.fixed(),

@@ -18,8 +18,12 @@ test "every term is read" {
   )
 
   expect contract.currency == "USD"
-  expect contract.tariff
-    == Tariff { allowance: 72 * 60 * full, demurrage: 24_000, despatch: 12_000 }
+  expect contract.tariff == Tariff {
+    allowance: Allowance { ticks: 72 * 60 * full },
+    demurrage: 24_000,
+    despatch: 12_000,
+  }
+
   expect contract.zone.show(0) == "1970-01-01 01:00"
   expect contract.clock_start(100) == 460
   expect contract.rules == Rules {

@@ -199,7 +199,7 @@ fn Disputes.stretch(self, at: Size, winners: [Side]) -> Stretch {
 }
 
 pub fn Disputes.time_counted(self, settlement: Settlement) -> Ticks {
-  clock.run(@tariff.allowance, settlement.stretches)
+  clock.run(@tariff.allowance.ticks, settlement.stretches)
 }
 
 // A side's charge before and after it gives way.
@@ -232,7 +232,7 @@ pub spec fn Disputes.facts_conceding(self, side: Side, conceded: [Size], minute:
 pub spec fn Disputes.clock_conceding(self, side: Side, conceded: [Size]) -> Int {
   timeline.minute_by_minute(
     @rules,
-    @tariff.allowance,
+    @tariff.allowance.ticks,
     minute => @facts_conceding(side, conceded, minute),
     latest,
   )

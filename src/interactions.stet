@@ -40,8 +40,8 @@ fn suspect_sets(disputes: Disputes) -> List<List<Size>> {
   slowest = disputes.settle(point => side_that_counts_less(point))
   fastest = disputes.settle(point => side_that_counts_less(point).other())
   tariff = disputes.tariff
-  spent_soonest = timeline.spent_at(tariff.allowance, disputes.slices, fastest.stretches)
-  spent_latest = timeline.spent_at(tariff.allowance, disputes.slices, slowest.stretches)
+  spent_soonest = timeline.spent_at(tariff.allowance.ticks, disputes.slices, fastest.stretches)
+  spent_latest = timeline.spent_at(tariff.allowance.ticks, disputes.slices, slowest.stretches)
 
   // The points that start before this minute belong in one set.
   var reach: Minute = earliest
@@ -55,8 +55,8 @@ fn suspect_sets(disputes: Disputes) -> List<List<Size>> {
     }
   }
 
-  may_end_either_way =
-    disputes.time_counted(slowest) < tariff.allowance < disputes.time_counted(fastest)
+  may_end_either_way = tariff.allowance.overrun(disputes.time_counted(slowest)) < 0
+    and tariff.allowance.overrun(disputes.time_counted(fastest)) > 0
   if may_end_either_way and tariff.despatch != tariff.demurrage { reach = latest }
 
   var sets: List<List<Size>> = [[]]

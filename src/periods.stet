@@ -74,7 +74,7 @@ spec fn is_true_to(status: Status, call: PortCall, side: Side, span: Span) -> Bo
   every minute in span.start..span.end {
     share_of(status) == call.gain(side, minute)
       and if status is :counting(how) {
-        how.is_spent == (call.clock_at(side, minute) >= call.contract.tariff.allowance)
+        how.is_spent == (call.clock_at(side, minute) >= call.contract.tariff.allowance.ticks)
       }
   }
 }

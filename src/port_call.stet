@@ -41,7 +41,7 @@ pub spec fn PortCall.says_alone(self, side: Side, fact: Fact, minute: Int) -> Bo
 pub spec fn PortCall.clock_at(self, side: Side, end: Int) -> Int {
   timeline.minute_by_minute(
     @contract.rules,
-    @contract.tariff.allowance,
+    @contract.tariff.allowance.ticks,
     minute => @facts_at(side, minute),
     end,
   )
@@ -150,7 +150,7 @@ pub fn PortCall.time_counted(self, side: Side) -> Ticks {
 
   own = @account(side)
   rules = @contract.rules
-  allowance = @contract.tariff.allowance
+  allowance = @contract.tariff.allowance.ticks
   span = Span { start: own.began(), end: own.completed }
   calendar = @contract.marks(span)
   marks = with_marks(own, calendar)
@@ -179,12 +179,12 @@ pub fn PortCall.time_counted(self, side: Side) -> Ticks {
 
 pub fn PortCall.spent_at(self, side: Side) -> Minute {
   claim every minute in earliest..latest {
-    (minute >= result) == (@clock_at(side, minute) >= @contract.tariff.allowance)
+    (minute >= result) == (@clock_at(side, minute) >= @contract.tariff.allowance.ticks)
   }
 
   slices = @slices()
   runs = timeline.stretches(@contract.rules, slices, side)
-  spent = timeline.spent_at(@contract.tariff.allowance, slices, runs)
+  spent = timeline.spent_at(@contract.tariff.allowance.ticks, slices, runs)
   proof spent_by_the_clock(self, side, slices, runs, spent)
   spent
 }

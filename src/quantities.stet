@@ -1,4 +1,5 @@
 // Reads and writes the contract's numbers: amounts, lengths of time and shares of a minute.
+import ./allowance { Allowance, LoadingRate }
 import ./clock { Ticks }
 import ./counting { Share, full }
 import ./lines { invalid }
@@ -54,18 +55,20 @@ pub fn read_length(text: Str) -> Length {
 }
 
 // Reads a length of time, or a cargo and its loading rate, as in "30,000 at 8,000 per day".
-pub fn read_allowance(text: Str) -> Ticks {
-  (cargo_text, some(rate_text)) = text.cut_text(" at ") else return read_length(text) * full
+pub fn read_allowance(text: Str) -> Allowance {
+  (cargo_text, some(rate_text)) = text.cut_text(" at ")
+    else return Allowance { ticks: read_length(text) * full }
   misread = invalid("'{text}' isn't a cargo and a rate, such as 30,000 at 8,000 per day")
   cargo = read_decimal<Tonnes>(cargo_text) else fail misread
   rate =
     read_decimal<Tonnes>(rate_text.strip_suffix(" per day") else fail misread) else fail misread
-  if rate == 0 { fail invalid("the loading rate can't be 0") }
+  loading_rate = LoadingRate.of(rate.units)
+    else fail invalid("the loading rate can't be 0, or over 1,000,000,000")
 
   too_long = invalid("'{text}' is more than a century")
-  ticks = cargo.units.mul_div(per_day * full, rate.units, :half_up) else fail too_long
-  if ticks > century * full { fail too_long }
-  ticks
+  allowed = Allowance.for_cargo(cargo.units, loading_rate) else fail too_long
+  if allowed.ticks > century * full { fail too_long }
+  allowed
 }
 
 // Reads "50%" or "2/3".
@@ -96,6 +99,10 @@ pub fn show_ticks(ticks: Ticks) -> Text {
   part = if hundredths % 100 == 0 { "" } else { ".{(hundredths % 100).zero_pad(2)}" }
   "{whole / per_hour}h {(whole % per_hour).zero_pad(2)}{part}m"
 }
+
+// Shows a time that's in so many parts of a tick. Dropping the odd parts can't change how it's
+// rounded, since half a hundredth of a minute is whole ticks.
+pub fn show_parts(time: i128, parts: LoadingRate) -> Text { show_ticks(Ticks(time / parts)) }
 
 pub fn show_length(length: Length) -> Text { show_ticks(length * full) }
 

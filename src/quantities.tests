@@ -3,13 +3,15 @@ import ./lines { Invalid }
 expect read_daily_rate("24,000.5 per day") == 24_000.50
 expect read_daily_rate("24000 per day") == 24_000
 expect read_length("2d 4h 30m") == 52 * 60 + 30
-expect read_allowance("72h") == 72 * 60 * full
-expect read_allowance("30,000.000 at 8,000 per day") == 90 * 60 * full
+expect read_allowance("72h") == Allowance { ticks: 72 * 60 * full }
+expect read_allowance("30,000.000 at 8,000 per day").overrun(90 * 60 * full) == 0
 expect read_share("50%") == full / 2
 expect show_share(read_share("4/6")) == "2/3"
 expect show_share(read_share("3/4")) == "75%"
 expect show_ticks(61 * full + full / 3) == "1h 01.33m"
 expect show_ticks(60 * full - 1) == "1h 00m"
+expect show_parts(full - 1, 200) == "0h 00m"
+expect show_parts(full, 200) == "0h 00.01m"
 expect show_money(-1234.5) == "-1,234.50"
 
 test "an amount that could be misread is refused" {
@@ -21,6 +23,7 @@ test "an amount that could be misread is refused" {
 test "a malformed allowance is refused" {
   text = each("", "72", "1.5h", "30m 2h", "2h 2h", "-2h", "36526d", "5 at 0 per day", "5 at 5")
   expect read_allowance(text) fails Invalid { .. }
+  expect read_allowance("5 at 1,000,000,000.001 per day") fails Invalid { .. }
   expect read_allowance("9000000000000000 at 0.001 per day") fails Invalid { .. }
 }
 

@@ -7,7 +7,7 @@ import ./minutes
 import ./money { Money }
 import ./periods { Period, Status }
 import ./port_call { PortCall }
-import ./quantities { show_length, show_money, show_share, show_ticks }
+import ./quantities { show_length, show_money, show_parts, show_share, show_ticks }
 import ./timeline { Side }
 
 pub fn write(call: PortCall, most_tried: Int = interactions.most_tried) -> Text {
@@ -44,17 +44,18 @@ fn row(label: Str, cell: fn(Side) -> Text) -> List<Text> { [label, cell(:owner),
 
 fn summary(call: PortCall) -> Text {
   terms = call.contract
+  allowed = terms.tariff.allowance
   rows = [
     row("", side => side.title),
     row("Notice given", side => terms.zone.show(call.account(side).notice)),
     row("Clock starts", side => terms.zone.show(terms.clock_start(call.account(side).notice))),
     row("Allowance spent", side => show_spent(call, side)),
     row("Loading completed", side => terms.zone.show(call.account(side).completed)),
-    row("Time allowed", _ => show_ticks(terms.tariff.allowance)),
+    row("Time allowed", _ => show_parts(allowed.in_parts(), allowed.parts)),
     row("Time counted", side => show_ticks(call.time_counted(side))),
     row("Balance", side => {
-      over = call.time_counted(side) - terms.tariff.allowance
-      "{show_ticks(over.abs())} {if over > 0 { "over" } else { "saved" }}"
+      over = allowed.overrun(call.time_counted(side))
+      "{show_parts(over.abs(), allowed.parts)} {if over > 0 { "over" } else { "saved" }}"
     }),
     row("Charge", side => show_charge(call, call.charge(side))),
   ]

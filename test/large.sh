@@ -20,6 +20,11 @@ printf '1900-01-02 00:00 notice\n2999-12-31 24:00 completed\n' > customer
 expect_line 'USD 3,443,720,000,000,000.00 demurrage'
 expect_line 'The two charges are USD 10,000,000,000.00 apart.'
 
+# The same at the highest loading rate, where this cargo is allowed 0.00001 of a second.
+sed 's/^allowance: .*/allowance: 0.125 at 1,000,000,000 per day/' contract > by_cargo
+"$PROGRAM" by_cargo owner customer > report
+expect_line 'USD 3,443,719,999,999,998.75 demurrage'
+
 # The customer alone records ten minutes of rain in each hour, for four times 28 days.
 cat > contract <<END
 currency: USD

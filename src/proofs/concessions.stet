@@ -163,7 +163,7 @@ proof fn settlement_runs_as_conceded(
 ) {
   require found.is_up_to_date(settlement), concedes(settlement.winners, side, conceded)
 
-  claim clock.after_stretches(found.tariff.allowance, settlement.stretches)
+  claim clock.after_stretches(found.tariff.allowance.ticks, settlement.stretches)
     == found.clock_conceding(side, conceded)
 
   prove every at in 0..found.slices.size {
@@ -180,7 +180,7 @@ proof fn settlement_runs_as_conceded(
 
   timeline.slices_add_up(
     found.rules,
-    found.tariff.allowance,
+    found.tariff.allowance.ticks,
     minute => found.facts_conceding(side, conceded, minute),
     found.slices,
     settlement.stretches,
@@ -212,7 +212,7 @@ proof fn same_facts_give_that_clock(found: Disputes, side: Side, conceded: [Size
 
   timeline.alike_diaries_count_the_same(
     found.rules,
-    found.tariff.allowance,
+    found.tariff.allowance.ticks,
     minute => found.facts_conceding(side, conceded, minute),
     minute => found.call.facts_at(like, minute),
     latest,

@@ -12,7 +12,7 @@ proof fn status_is_true(
   require describes(status, call.contract.rules, slice.says(side), is_spent)
   require every minute in span.start..span.end {
     call.is_shown_by(slice, minute)
-      and is_spent == (call.clock_at(side, minute) >= call.contract.tariff.allowance)
+      and is_spent == (call.clock_at(side, minute) >= call.contract.tariff.allowance.ticks)
   }
 
   claim is_true_to(status, call, side, span)

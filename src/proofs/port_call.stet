@@ -21,7 +21,7 @@ proof fn spent_by_the_clock(
   spent: Int,
 ) {
   spec rules = call.contract.rules
-  spec allowance = call.contract.tariff.allowance
+  spec allowance = call.contract.tariff.allowance.ticks
 
   require call.is_cut_into(slices), timeline.is_spent_from(spent, allowance, slices, runs)
   require every i in 0..slices.size {
@@ -89,7 +89,7 @@ pub proof fn identical_accounts_keep_the_same_time(
 
   timeline.alike_diaries_count_the_same(
     rules,
-    a.contract.tariff.allowance,
+    a.contract.tariff.allowance.ticks,
     minute => a.facts_at(a_side, minute),
     minute => b.facts_at(b_side, minute),
     end,
