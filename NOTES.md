@@ -4,7 +4,10 @@
 - **Which rate applies when exceptions overlap?** The spec says that a minute counts once, but not at which rate. The lowest one wins, so two exceptions at 50% leave 50%, and not 25% or nothing.
 - **What is one point?** Each unbroken stretch for which just one account asserts something. So if both ends of a shower are disputed, that's two points, and either can be conceded alone.
 - **What is a concession measured against?** The account of the side that concedes, with nothing else changed. So each point has two values, which can differ if it affects another point.
-- **Can an exception apply only on demurrage?** The spec names only those that stop applying, so a minute never counts for less on demurrage than on laytime. A clause that counts laytime in full but halves demurrage can't be written.
+- **Can an exception apply only on demurrage?** The spec names only those that stop applying, so a minute never counts for less on demurrage than on laytime. A clause that counts laytime in full but halves demurrage can't be written. Trying it with `100%, until spent` and `50%, always` is accepted, and halves laytime too.
+- **Does a holiday that only the accounts record close the office?** Only the contract's `holiday:` dates hold a notice back, even if both accounts record the holiday. Otherwise, conceding a holiday would have to move the clock's start too.
+- **Is a period agreed if one side calls it demurrage and the other laytime?** It is if both clocks run at the same rate, and the row shows both labels. The alternative is to list it as disputed.
+- **Is "may" enough when more than 14 points might affect each other?** They're all flagged and priced as a group, even if none really affects another. Each further point would double the time to find out.
 
 ## What must always hold
 1. Each minute counts once, at its applicable rate, however many exceptions overlap.

@@ -24,7 +24,7 @@ A text file with one term on each line. `#` starts a comment. The first three te
 | `exception: rain, 0%, until spent` | A cause that you name, what its time counts for (a percentage, or a fraction such as `2/3`), and whether that holds `until spent` or `always`. Add `, unless used` if work lifts it. |
 | `weekly: weekend, Sat 12:00 to Mon 08:00` | A cause that recurs in both accounts. `Mon-Fri 22:00 to 06:00` works too. It needs its `exception:` line. |
 | `holiday: 2027-03-29` | A whole day with the cause `holiday`, in both accounts. It needs that `exception:` line. |
-| `office hours: Mon-Fri 08:00 to 17:00` | A notice that's given at another time, or on a holiday, takes effect when the office next opens. |
+| `office hours: Mon-Fri 08:00 to 17:00` | A notice that's given at another time, or on one of the contract's `holiday:` dates, takes effect when the office next opens. |
 
 Where exceptions overlap, the lowest rate applies. So a cause can have two lines, such as `0%, until spent` and `50%, always`, to count as nothing on laytime and as half on demurrage.
 
@@ -50,16 +50,16 @@ The proofs start once the files have been read, and stop before the figures are 
 Proved:
 - **Time counted.** It's what you'd get by going through the account and the contract's calendar a minute at a time, and counting each minute once, at the lowest rate that applies to it.
 - **Exceptions.** One that lapses takes nothing off once the allowance is spent, and one that always applies still does. The allowance is spent from the first minute that begins with none left.
-- **Charges.** A charge is the daily rate, pro rata, to the nearest cent. A customer who stays within the allowance never pays.
+- **Charges.** A charge is the daily rate, pro rata, to the nearest cent. An allowance that's a cargo over a loading rate isn't rounded first. A customer who stays within the allowance never pays.
 - **Identical accounts.** Accounts that say the same of every minute have the same charge, whichever side gives them and whatever the other side says. Side by side, they have no disputed period and no point. The order of the events, their line numbers, their comments and any repeats make no difference.
 - **Periods.** They follow one another with no gap or overlap, and a side's periods add up to its time counted. Each has the rate at which that side's clock runs in every one of its minutes, and is agreed just if the two rates are equal.
 - **Points.** Every difference between the accounts is in exactly one point. A point is an unbroken stretch of one difference, and has nothing else.
 - **Concessions.** The figure for a point or a group is the charge of that side's account, counted a minute at a time, with the other side's word taken on just those points. It's measured from that side's charge in the summary, and conceding every point arrives at the other side's.
-- **The calendar.** No weekly time or holiday in the call is missed or made up, so the summary, the periods and the points all count the same ones. A notice takes effect in the first minute from then on that the office is open. Turning one day's local times into minutes is only tested.
+- **The calendar.** The summary, the periods and the points all count the same weekly times and holidays, wherever the call begins and ends. A notice takes effect in the first minute from then on that the office is open. Which days a weekly time or the office's hours fall on, and turning a day's local times into minutes, are only tested.
 
 Only tested:
 - Against separate slow models, on generated calls: which points affect each other, and every line of the report apart from its layout. So that's what shows that each value, flag and group is printed under the right point, that the right causes and source lines are named, and that no sum is printed. These calls have weekly times, holidays, office hours and seven changes of the clocks.
-- On generated calls and by examples: reading the files, which includes starting an account's clock from its earliest notice, and time zones.
+- On generated calls and by examples: reading the files, with any kind of line break, and time zones. Reading includes finding an account's earliest notice, and starting its clock once that takes effect and the turn time has run.
 - By examples: refusing a line that can't be understood, the exit codes and the report's layout.
 
 Checked at run time: overflow, indexes, and that a weekly time starts no more than a day before its date does in UTC and ends within eight days of it, which the calendar's proof relies on.
