@@ -1,13 +1,7 @@
 # Notes
 
 ## Open questions
-- **Which rate applies when exceptions overlap?** The spec says that a minute counts once, but not at which rate. The lowest one wins, so two exceptions at 50% leave 50%, and not 25% or nothing.
-- **What is one point?** Each unbroken stretch for which just one account asserts something. So if both ends of a shower are disputed, that's two points, and either can be conceded alone.
-- **What is a concession measured against?** The account of the side that concedes, with nothing else changed. So each point has two values, which can differ if it affects another point.
-- **Can an exception apply only on demurrage?** The spec names only those that stop applying, so a minute never counts for less on demurrage than on laytime. A clause that counts laytime in full but halves demurrage can't be written. Trying it with `100%, until spent` and `50%, always` is accepted, and halves laytime too.
-- **Does a holiday that only the accounts record close the office?** Only the contract's `holiday:` dates hold a notice back, even if both accounts record the holiday. Otherwise, conceding a holiday would have to move the clock's start too.
-- **Is a period agreed if one side calls it demurrage and the other laytime?** It is if both clocks run at the same rate, and the row shows both labels. The alternative is to list it as disputed.
-- **Is "may" enough when more than 14 points might affect each other?** They're all flagged and priced as a group, even if none really affects another. Each further point would double the time to find out.
+- **May a split with `at` choose anything else?** The ticket says that `at` follows a split's only number. So `split: rain, 9 at 2027-03-04 09:15` is refused, since the time might be meant for the rain too. Two lines do the job.
 
 ## What must always hold
 1. Each minute counts once, at its applicable rate, however many exceptions overlap.
@@ -17,8 +11,16 @@
 5. The value of a point is what the charge really moves by when that point alone is conceded. It starts from that side's charge in the summary, and conceding every point arrives at the other side's.
 6. Disputes that affect each other are flagged, and their separate values are never presented as a total.
 7. A line that can't be understood is refused. It's never skipped or guessed at.
+8. A settlement's charges are what the clock gives on the accounts as settled, and never a sum of values. A side that concedes just one point or group gets the figure that the report offered for it.
+9. With every point settled, there's one charge and no disputed period.
+10. Reordering any file's lines never changes what is settled or charged.
 
 ## Other rules
+- Each unbroken stretch for which just one account asserts something is one point. So if both ends of a shower are disputed, that's two points.
+- Points are numbered in the order that they start. Of those that start together, the owner's come first, and then they go by name, in code-point order. The name is the one that a settlement uses, in lower case, so the clock's start sorts as `notice`.
+- A concession is measured against the account of the side that concedes. So each point has two values, which can differ if it affects another point.
+- A period is agreed if both clocks run at the same rate, even if one side calls it demurrage and the other laytime. The row shows both labels.
+- Only the contract's `holiday:` dates hold a notice back, even if both accounts record a holiday.
 - A period includes the minute at its start and not the one at its end, so a notice at closing time waits until the office next opens.
 - A weekly time or a holiday begins and ends when the port's clocks first reach its times, even if they skip or repeat them.
 - An account may record a weekly cause or a holiday itself. That's a point only where the contract's calendar doesn't have it, whether during the call or outside it.
@@ -34,3 +36,12 @@
 - Any of Unicode's line breaks ends a line and its comment, including a form feed or a word processor's soft break. Line numbers count only LF, CR and CR LF.
 - Names of terms, causes and days ignore case.
 - Years run from 1900 to 2999, an allowance or a turn time is at most a century, a daily rate is at most 10,000,000,000, and a loading rate at most 1,000,000,000. These keep the arithmetic exact. So does refusing a fraction such as 1/11: whole percentages and fractions down to tenths all work.
+
+## Other rules of a settlement
+- A line is `owner concedes:`, `customer concedes:` or `split:`, and then numbers, ranges, names or `the rest`, with commas between them. A number outranks a name, a name outranks `the rest`, and a point that nothing chooses stays open under its old number.
+- A number is just digits, and a range is two numbers with a hyphen and no spaces. A cause whose name looks like either, or is `the rest`, has to be chosen by its points' numbers.
+- A number or a name that matches no point is refused, and so is any choice that's given twice, even on one line or to the same effect. It's no mistake if numbers outrank all of a name's points, or if nothing is left for `the rest`.
+- A split allows half of a point's minutes, rounded down, or cuts it at the date and time after `at`, which must be strictly inside it. It allows the later part if the accounts as given, with the contract's calendar, share the fact in the minute after the point and not in the minute before. Otherwise it allows the earlier part. The calendar counts for this even outside the call.
+- Office hours and turn time don't move a settled start. It may come before that side's own notice, or after its completion.
+- A settled completion may come before that side's notice or the end of its work. Nothing counts after it, and nothing is refused.
+- "Notice given", the quoted lines and the span of the periods are those of the accounts as given. Values, flags and groups are worked out among the open points alone.
