@@ -337,7 +337,12 @@ pub fn Call.extent(self) -> (Int, Int) {
 // An unbroken run of hours for which just one side says something.
 pub data Difference { start: Int, end: Int, side: Side, name: Text }
 
-// In the order that they start.
+// The name that a settlement uses.
+pub fn Difference.word(self) -> Str {
+  if @name == "waiting" { "notice" } else { @name }
+}
+
+// In the order that they start, with the owner's first, and then by name.
 pub fn Call.differences(self) -> List<Difference> {
   diaries = [@diary(:owner), @diary(:customer)]
   var found = List<Difference>()
@@ -355,7 +360,7 @@ pub fn Call.differences(self) -> List<Difference> {
     }
   }
 
-  found
+  found.sorted_by(difference => (difference.start, Int(difference.side), difference.word()))
 }
 
 pub fn Call.difference_at(self, point: Point) -> Difference {

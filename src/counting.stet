@@ -14,6 +14,16 @@ pub type Fact =
   | work         // Cargo is being loaded.
   | cause(Text)  // The cause of an exception, such as rain or a breakdown.
 
+// The word that an account uses for it. No cause can have one of the other three's names.
+pub fn Fact.name(self) -> Str {
+  match self {
+    :waiting => "notice"
+    :completed => "completed"
+    :work => "work"
+    :cause(name) => name
+  }
+}
+
 pub data Exception {
   cause: Text,
   share: Share,

@@ -107,14 +107,13 @@ fn Pairing.add_side(edit self, slices: [Slice], at: Size, side: Side) {
   claim @is_sound(slices, at + 1) and keeps(@points, old @points)
   claim has_all_of(@points, slices, at, side)
 
-  for done, fact in slices[at].facts(side) {
-    invariant every i in 0..done {
-      if differs(slices[at], side, slices[at].says(side)[i]) {
-        is_listed(@points, slices[at].says(side)[i], at)
-      }
-    }
+  // Points that start together go by name, so that their numbers don't depend on the lines' order.
+  var alone = slices[at].facts(side).filter(fact => not slices[at].facts(side.other()).has(fact))
+  alone.sort_by(fact => fact.name())
+  for done, fact in alone {
+    invariant every i in 0..done { is_listed(@points, alone[i], at) }
 
-    if not slices[at].facts(side.other()).has(fact) { @add(slices, at, side, fact) }
+    @add(slices, at, side, fact)
   }
 }
 

@@ -22,6 +22,20 @@ test "how an event is divided among lines is no dispute" {
   expect points_between("10:00 to 14:00", "12:00 to 14:00,10:00 to 12:00,11:00 to 13:00").is_empty()
 }
 
+test "points that start together have the owner's first, and then go by name" {
+  causes = ["éclair", "Rain", "mist", "zephyr"]
+  terms = "currency: X\nallowance: 1h\ndemurrage: 1 per day\n"
+    + causes.map(cause => "exception: {cause}, 0%, always\n").join("")
+  owner = "1970-01-01 01:00 notice\n1970-01-01 09:00 completed\n1970-01-01 01:00 to 02:00 work"
+  var customer = causes.map(cause => "1970-01-01 01:00 to 02:00 {cause}")
+  customer.append(["1970-01-01 02:00 notice", "1970-01-01 09:00 completed"])
+  if each(false, true) { customer.reverse() }
+
+  points = Disputes(read_call(terms, owner, customer.join("\n"))).points
+  expect points.map(point => Text(point.fact.name()))
+    == ["work", "mist", "notice", "rain", "zephyr", "éclair"]
+}
+
 test "a weekend that one side records is no dispute, even outside the call" {
   terms = """
     currency: X
@@ -77,9 +91,7 @@ test "a concession is worth what the model says" (
 
 test "the points are the model's, under a calendar" (generated: Call) {
   found = Disputes(generated.read()).points.map(point => generated.difference_at(point))
-  expected = generated.differences()
-  expect found.map(point => point.start) == expected.map(point => point.start)
-  expect Set.of(found) == Set.of(expected)
+  expect found == generated.differences()
 }
 
 test "a concession is worth what the model says, under a calendar" (

@@ -1,5 +1,5 @@
 import random
-import ./calendar_model { Call, Difference }
+import ./calendar_model { Call }
 import ./model { read_call }
 import ./report_model { expected_report, groups_of, without_layout }
 
@@ -56,15 +56,9 @@ test "a quoted line can't send control characters to the terminal" {
   expect not with_stoppages("2027-03-01 02:00 to 03:00 crane # \u{1b}[2J").contains("\u{1b}")
 }
 
-// The model's differences. Those that start together may be numbered in any order.
-fn numbered_points(generated: Call) -> List<Difference> {
-  order = Disputes(generated.read()).points.map(point => generated.difference_at(point))
-  generated.differences().sorted_by(point => (point.start, order.find(point) else order.size))
-}
-
 // Every line is compared, so a sum of values can't be printed anywhere.
 test "the whole report is the model's" (generated: Call) {
-  points = numbered_points(generated)
+  points = generated.differences()
   expected = expected_report(generated, points, groups_of(generated.links(points)))
   expect without_layout(write(generated.read())) == expected
 }
@@ -77,7 +71,7 @@ test "a set that's too large to try is flagged, and priced as a whole" (
 ) {
   call = generated.read()
   groups = interactions.find(Disputes(call), limit)
-  expected = expected_report(generated, numbered_points(generated), groups)
+  expected = expected_report(generated, generated.differences(), groups)
   expect without_layout(write(call, most_tried: limit)) == expected
 }
 
