@@ -4,42 +4,33 @@ import ./counting { Fact }
 import ./lines { Invalid, Line, invalid }
 import ./local_time { PortZone, read_date }
 import ./minutes { Minute, Span, earliest, latest }
-import ./timeline { Mark }
+import ./timeline { Mark, asserts }
 
 // What one line asserts. A notice asserts that the ship waits until the clock starts.
-pub data Entry { mark: Mark, line: Line }
+data Entry { mark: Mark, line: Line }
 
+// A settlement changes `marks`. The notice and the lines stay as they were given.
 pub type Account {
   pub readonly notice: Minute,
-  pub readonly completed: Minute,
-  pub readonly entries: List<Entry>,
+  pub readonly marks: List<Mark>,
+  pub readonly extent: Span,  // What the report's periods have to cover.
+  entries: List<Entry>,
 }
-  // The ship waits at least until its notice, and is done from its completion on.
-  claim @notice <= @completed
-  claim any entry in @entries {
-    entry.mark.fact is :waiting
-      and entry.mark.span.start == earliest
-      and entry.mark.span.end >= @notice
+  // The ship is idle before the extent, and done after it.
+  claim every minute in earliest..@extent.start {
+    asserts(@marks, :waiting, minute) and not asserts(@marks, :work, minute)
   }
-  claim any entry in @entries {
-    entry.mark.fact is :completed
-      and entry.mark.span.start == @completed
-      and entry.mark.span.end == latest
-  }
+  claim every minute in @extent.end..latest { asserts(@marks, :completed, minute) }
 
-// Whether any line asserts this fact of this minute.
-pub spec fn Account.says(self, fact: Fact, minute: Int) -> Bool {
-  any entry in @entries {
-    entry.mark.fact == fact and entry.mark.span.start <= minute < entry.mark.span.end
-  }
-}
+// Whether the account asserts this fact of this minute.
+pub spec fn Account.says(self, fact: Fact, minute: Int) -> Bool { asserts(@marks, fact, minute) }
 
 pub spec fn Account.facts_at(self, minute: Int) -> [Fact] {
   opaque
 
   claim every fact: Fact { result.has(fact) == @says(fact, minute) }
 
-  timeline.asserted_at(@entries.map(entry => entry.mark), minute)
+  timeline.asserted_at(@marks, minute)
 }
 
 // What it is for accounts to be identical: they say the same of every minute.
@@ -49,13 +40,8 @@ pub spec fn Account.agrees_with(self, other: Account) -> Bool {
 
 // So the order of the lines, their numbers, their comments and any repeats make no difference.
 pub proof fn the_same_events_agree(a: Account, b: Account) {
-  require every entry in a.entries {
-    any other in b.entries { other.mark == entry.mark }
-  }
-
-  require every entry in b.entries {
-    any other in a.entries { other.mark == entry.mark }
-  }
+  require every mark in a.marks { b.marks.has(mark) }
+  require every mark in b.marks { a.marks.has(mark) }
 
   claim a.agrees_with(b)
 }
@@ -63,6 +49,22 @@ pub proof fn the_same_events_agree(a: Account, b: Account) {
 type Event = notice(Minute) | completed(Minute) | lasting(Mark)
 
 pub fn read(terms: Contract, text: Str) -> Account {
+  // It runs from the notice, or from earlier work, to its completion.
+  claim if succeeds {
+    result.extent.start <= result.notice <= result.extent.end
+      and (result.extent.start == result.notice or any mark in result.marks {
+        mark.fact is :work and mark.span.start == result.extent.start
+      })
+      and any mark in result.marks {
+        mark.fact is :completed and mark.span.start == result.extent.end
+      }
+  }
+
+  // The ship waits at least until its notice.
+  claim if succeeds {
+    every minute in earliest..result.notice { result.says(:waiting, minute) }
+  }
+
   var notices = List<(Minute, Line)>(), completions = List<(Minute, Line)>()
   var entries = List<Entry>()
   lines.read_each(lines.split(text), line => match read_event(terms, line.content) {
@@ -89,7 +91,13 @@ pub fn read(terms: Contract, text: Str) -> Account {
   over = Mark { fact: :completed, span: Span { start: completed, end: latest } }
   entries.push(Entry { mark: waiting, line: notice_line })
   entries.push(Entry { mark: over, line: completed_line })
-  Account { notice, completed, entries }
+  marks = entries.map(entry => entry.mark)
+  Account {
+    notice,
+    marks,
+    extent: Span { start: beginning(notice, marks), end: completed },
+    entries,
+  }
 }
 
 fn read_event(terms: Contract, content: Str) -> Event {
@@ -129,27 +137,30 @@ fn read_times(zone: PortZone, words: [Str]) -> (Minute, Minute?, List<Text>) {
   (start, end, words[used..].map(word => Text(word)))
 }
 
-pub fn Account.marks(self) -> List<Mark> {
-  claim every fact: Fact, minute: Int {
-    timeline.asserts(result, fact, minute) == @says(fact, minute)
-  }
-
-  @entries.map(entry => entry.mark)
-}
-
 // The notice, or the first work if that came sooner.
-pub fn Account.began(self) -> Minute {
-  claim result <= @notice
-  claim result == @notice
-    or any entry in @entries { entry.mark.fact is :work and entry.mark.span.start == result }
-  claim every minute in earliest..result { @says(:waiting, minute) and not @says(:work, minute) }
+fn beginning(notice: Minute, marks: [Mark]) -> Minute {
+  claim result <= notice
+  claim result == notice or any mark in marks { mark.fact is :work and mark.span.start == result }
+  claim every minute in earliest..result { not asserts(marks, :work, minute) }
 
-  var first = @notice
-  for entry in @entries {
-    if entry.mark.fact is :work { first = min(first, entry.mark.span.start) }
+  var first = notice
+  for mark in marks {
+    if mark.fact is :work { first = min(first, mark.span.start) }
   }
 
   first
+}
+
+fn Account.spans_of(self, fact: Fact) -> List<Span> {
+  @marks.filter(mark => mark.fact == fact).map(mark => mark.span)
+}
+
+pub fn Account.clock_start(self) -> Minute {
+  @spans_of(:waiting).map(span => span.end).max() else panic("every ship waits at first")
+}
+
+pub fn Account.completed(self) -> Minute {
+  @spans_of(:completed).map(span => span.start).min() else panic("every call ends")
 }
 
 // The lines that assert this fact during the span, or right beside it.

@@ -23,7 +23,8 @@ test "events may come in any order, and the earliest notice starts the clock" {
   )
 
   expect found.notice == 120
-  expect found.marks() == [
+  expect (found.clock_start(), found.completed()) == (180, 2880)
+  expect found.marks == [
     Mark { fact: :work, span: Span { start: 600, end: 1500 } },
     Mark { fact: :cause("heavy rain"), span: Span { start: 540, end: 1440 } },
     Mark { fact: :waiting, span: Span { start: earliest, end: 180 } },

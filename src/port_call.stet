@@ -66,8 +66,8 @@ pub fn PortCall.extent(self) -> Span {
   claim every minute in earliest..latest { result.covers(minute) or @is_outside(minute) }
 
   Span {
-    start: min(@owner.began(), @customer.began()),
-    end: max(@owner.completed, @customer.completed),
+    start: min(@owner.extent.start, @customer.extent.start),
+    end: max(@owner.extent.end, @customer.extent.end),
   }
 }
 
@@ -82,7 +82,7 @@ fn PortCall.calendar_span(self) -> Span {
   }
 
   extent = @extent()
-  marks = with_marks(@owner, @customer.marks())
+  marks = with_marks(@owner, @customer.marks)
   var span = extent
   for at, mark in marks {
     invariant every i in 0..at {
@@ -104,7 +104,7 @@ fn with_marks(own: Account, more: [Mark]) -> List<Mark> {
     asserts(result, fact, minute) == (own.says(fact, minute) or asserts(more, fact, minute))
   }
 
-  own.marks() + more
+  own.marks + more
 }
 
 // The slice has each side's facts for this minute. Outside the call, it may leave one of the
@@ -151,11 +151,10 @@ pub fn PortCall.time_counted(self, side: Side) -> Ticks {
   own = @account(side)
   rules = @contract.rules
   allowance = @contract.tariff.allowance.ticks
-  span = Span { start: own.began(), end: own.completed }
-  calendar = @contract.marks(span)
+  calendar = @contract.marks(own.extent)
   marks = with_marks(own, calendar)
 
-  // Outside its own span, an account is idle, so the rest of the calendar doesn't matter.
+  // Outside its own extent, an account is idle, so the rest of the calendar doesn't matter.
   prove every minute in earliest..latest {
     count_alike(rules, asserted_at(marks, minute), @facts_at(side, minute))
   } by {

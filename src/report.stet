@@ -48,9 +48,9 @@ fn summary(call: PortCall) -> Text {
   rows = [
     row("", side => side.title),
     row("Notice given", side => terms.zone.show(call.account(side).notice)),
-    row("Clock starts", side => terms.zone.show(terms.clock_start(call.account(side).notice))),
+    row("Clock starts", side => terms.zone.show(call.account(side).clock_start())),
     row("Allowance spent", side => show_spent(call, side)),
-    row("Loading completed", side => terms.zone.show(call.account(side).completed)),
+    row("Loading completed", side => terms.zone.show(call.account(side).completed())),
     row("Time allowed", _ => show_parts(allowed.in_parts(), allowed.parts)),
     row("Time counted", side => show_ticks(call.time_counted(side))),
     row("Balance", side => {
