@@ -151,6 +151,12 @@ fn beginning(notice: Minute, marks: [Mark]) -> Minute {
   first
 }
 
+// The account with `withdrawn` taken out of it, and then `allowed` put in.
+pub fn Account.amended(self, withdrawn: [Mark], allowed: [Mark], extent: Span) -> Account {
+  marks = timeline.without(@marks, withdrawn) + allowed.filter(mark => mark.span.length() > 0)
+  Account { notice: @notice, marks, extent, entries: @entries }
+}
+
 fn Account.spans_of(self, fact: Fact) -> List<Span> {
   @marks.filter(mark => mark.fact == fact).map(mark => mark.span)
 }

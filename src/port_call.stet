@@ -36,6 +36,14 @@ pub spec fn PortCall.says_alone(self, side: Side, fact: Fact, minute: Int) -> Bo
   @facts_at(side, minute).has(fact) and not @facts_at(side.other(), minute).has(fact)
 }
 
+// Whether both sides have the fact at this minute, from their accounts or from the calendar.
+pub fn PortCall.shares(self, fact: Fact, minute: Minute) -> Bool {
+  then = Mark { fact, span: Span { start: minute, end: minute + 1 } }
+  (@owner.marks.any(mark => mark.overlaps(then))
+      and @customer.marks.any(mark => mark.overlaps(then)))
+    or @contract.marks(then.span).any(mark => mark.overlaps(then))
+}
+
 // What one side's clock shows as this minute begins. Every figure in the report is claimed in terms
 // of this, which has no slices and no span to lay the calendar over.
 pub spec fn PortCall.clock_at(self, side: Side, end: Int) -> Int {

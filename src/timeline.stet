@@ -19,6 +19,10 @@ pub fn Side.other(self) -> Side {
 // An account's assertion that something was so throughout a span.
 pub data Mark { fact: Fact, span: Span }
 
+pub fn Mark.overlaps(self, other: Mark) -> Bool {
+  @span.overlaps(other.span) and @fact == other.fact
+}
+
 // A span in which neither account changes. A fact may be listed more than once.
 pub data Slice { span: Span, owner: List<Fact>, customer: List<Fact> }
 
@@ -42,6 +46,28 @@ pub spec fn asserted_at(marks: [Mark], minute: Int) -> [Fact] {
   claim every fact: Fact { result.has(fact) == asserts(marks, fact, minute) }
 
   marks.filter(mark => mark.span.start <= minute < mark.span.end).map(mark => mark.fact)
+}
+
+// What's left of the marks, once all that `withdrawn` asserts has been cut out of them.
+pub fn without(marks: [Mark], withdrawn: [Mark]) -> List<Mark> {
+  var left = copy marks
+  for gone in withdrawn { cut_out(edit left, gone) }
+  left
+}
+
+fn cut_out(edit marks: List<Mark>, gone: Mark) {
+  hit = marks.filter(mark => mark.overlaps(gone))
+  if hit.is_empty() { return }
+  marks.retain(mark => not mark.overlaps(gone))
+  for mark in hit {
+    if mark.span.start < gone.span.start {
+      marks.push(Mark { ..mark, span: Span { ..mark.span, end: gone.span.start } })
+    }
+
+    if gone.span.end < mark.span.end {
+      marks.push(Mark { ..mark, span: Span { ..mark.span, start: gone.span.end } })
+    }
+  }
 }
 
 // The slices run from the earliest minute to `end`, with no gap and no overlap.

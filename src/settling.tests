@@ -1,0 +1,155 @@
+import ./disputes { Disputes }
+import ./model { Story, Terms, Time, call_of, horizon, name_of, read_call }
+import ./timeline { Side }
+
+const calendar_terms = """
+  currency: X
+  allowance: 0h
+  demurrage: 1440 per day
+  turn time: 1h
+  office hours: Mon-Fri 08:00 to 17:00
+  exception: rain, 0%, always
+  exception: weekend, 0%, always
+  weekly: weekend, Sat 12:00 to Mon 08:00
+  """
+
+// Each line is written from the day of the month on, in March 2027. The 1st is a Monday.
+fn settled_by(text: Str, owner: [Str], customer: [Str]) -> Settled {
+  accounts = [owner, customer].map(events => events.map(event => "2027-03-{event}\n").join(""))
+  call = read_call(calendar_terms, accounts[0], accounts[1])
+  points = Disputes(call).points
+  settle(call, points, deal.read(call.contract.zone, points, text))
+}
+
+// What's allowed of each point, when the accounts agree on the call's start and end.
+fn allowed_by(text: Str, owner: List<Str>, customer: List<Str>) -> List<Text> {
+  ends: List<Str> = ["02 08:00 notice", "04 00:00 completed"]
+  settled = settled_by(text, ends + owner, ends + customer)
+  zone = settled.call.contract.zone
+  settled.rulings.map(ruling => Text(zone.show_span(ruling.allowed).trim_prefix("2027-03-")))
+}
+
+test "a split allows the later part only if just the minute after is shared" {
+  claimed = "02 10:00 to 15:00 rain"
+  expect allowed_by("split: 1", [], [claimed]) == ["02 10:00 to 12:30"]
+  expect allowed_by("split: 1", ["02 10:00 to 11:00 rain"], [claimed]) == ["02 11:00 to 13:00"]
+  expect allowed_by("split: 1", ["02 14:00 to 15:00 rain"], [claimed]) == ["02 12:00 to 14:00"]
+  expect allowed_by("split: 1", ["02 10:00 to 11:00 rain", "02 14:00 to 15:00 rain"], [claimed])
+    == ["02 11:00 to 12:30"]
+}
+
+test "conceding the next point doesn't change which part is allowed" {
+  text = "customer concedes: 2\nsplit: 1"
+  expect allowed_by(text, ["02 12:00 to 13:00 rain"], ["02 10:00 to 12:00 rain"])
+    == ["02 10:00 to 11:00", "02 12:00 to 13:00"]
+}
+
+test "the calendar decides which part is allowed, even outside the call" {
+  expect allowed_by("split: 1", [], ["13 08:00 to 12:00 weekend"]) == ["13 10:00 to 12:00"]
+  expect allowed_by("split: 1", ["01 12:00 to 13:00 weekend"], ["01 08:00 to 13:00 weekend"])
+    == ["01 08:00 to 10:00"]
+}
+
+test "a settled start isn't moved again, even if it comes before that side's notice" {
+  settled = settled_by(
+    "split: notice",
+    ["02 15:00 notice", "04 00:00 completed"],
+    ["03 09:00 notice", "04 00:00 completed"],
+  )
+  side = each(Side.all)
+  expect settled.call.contract.zone.show(settled.call.account(side).clock_start())
+    == "2027-03-03 01:00"
+  expect settled.call.charge(side) == 1380
+}
+
+test "nothing counts if the settled completion comes before the settled start" {
+  settled = settled_by(
+    "owner concedes: notice\ncustomer concedes: completed",
+    ["02 08:00 notice", "02 12:00 completed"],
+    ["03 08:00 notice", "03 09:00 to 12:00 work", "03 12:00 completed"],
+  )
+  expect settled.call.charge(each(Side.all)) == 0
+  expect settled.open == [2]
+}
+
+type Move = leave | concede(Side) | halve | cut(Time)
+
+// The moves are used in turn, as often as it takes.
+type Moves = List<Move> where it.size > 0
+
+fn decide(points: [Point], moves: Moves) -> List<Decision?> {
+  List.filled_by(points.size, index => {
+    span = points[index].span
+    way: Way = match moves[index % moves.size] {
+      :leave => return none
+      :concede(side) => :concedes(side)
+      :cut(later) if span.length() > 1 => :split_at(span.start + 1 + later % (span.length() - 1))
+      :halve | :cut(_) => :split
+    }
+
+    Decision { way, line_number: 1 }
+  })
+}
+
+// Settles the two diaries a minute at a time.
+fn model_diaries(
+  given: [List<Set<Text>>],
+  points: [Point],
+  decisions: [Decision?],
+) -> List<List<Set<Text>>> {
+  var diaries = copy given
+  for index, point in points {
+    decision = decisions[index] else continue
+    name = name_of(point.fact)
+    (start, end) = (point.span.start, point.span.end)
+    is_later = given.all(diary => diary[end].has(name))
+      and not (start > 0 and given.all(diary => diary[start - 1].has(name)))
+    for minute in start..end {
+      rank = if is_later { end - minute } else { minute - start + 1 }
+      is_allowed = match decision.way {
+        :concedes(side) => given[1 - Int(side)][minute].has(name)
+        :split => 2 * rank <= end - start
+        :split_at(cut) => is_later == (minute >= cut)
+      }
+
+      for edit diary in diaries {
+        if is_allowed { diary[minute].add(name) } else { _ = diary[minute].swap_remove(name) }
+      }
+    }
+  }
+
+  diaries
+}
+
+test "the accounts as settled are the model's" (
+  terms: Terms,
+  owner: Story,
+  customer: Story,
+  moves: Moves,
+) {
+  call = call_of(terms, owner, customer)
+  points = Disputes(call).points
+  decisions = decide(points, moves)
+  settled = settle(call, points, decisions)
+  diaries = model_diaries([owner.diary(terms), customer.diary(terms)], points, decisions)
+  for side in Side.all {
+    diary = diaries[Int(side)]
+    own = settled.call.account(side)
+    for minute in 0..horizon {
+      marks = own.marks.filter(mark => mark.span.covers(minute))
+      expect Set.of(marks.map(mark => name_of(mark.fact))) == diary[minute]
+      expect diary[minute].has("waiting") == (minute < own.clock_start())
+      expect diary[minute].has("completed") == (minute >= own.completed())
+    }
+
+    expect settled.call.charge(side).units == terms.cents(diary)
+  }
+
+  // The open points are left as they were, in the same order.
+  expect settled.open.all(index => decisions[index] is none)
+  expect Disputes(settled.call).points.map(point => (point.fact, point.asserted_by, point.span))
+    == settled.open.map(
+      index => (points[index].fact, points[index].asserted_by, points[index].span)
+    )
+  expect settled.call.extent() == call.extent()
+}
