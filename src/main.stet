@@ -1,24 +1,28 @@
-// port-time CONTRACT OWNER CUSTOMER
+// port-time CONTRACT OWNER CUSTOMER [--settle FILE]
 //
-// Reads the three files, and prints the report. Nothing else in the program uses a port.
+// Reads the files, and prints the report. Nothing else in the program uses a port.
 import cli
 import io
 import system
 import ./account
 import ./contract
+import ./deal
+import ./disputes { Disputes }
 import ./lines { Invalid }
 import ./port_call { PortCall }
 import ./report
+import ./settling
 
 // Reconciles a shipowner's and a customer's accounts of a port call, and prices each disagreement.
 data Options {
   contract: cli.File,  // the contract's counting rules
   owner: cli.File,     // the shipowner's timeline
   customer: cli.File,  // the customer's timeline
+  settle: cli.File?,   // price the settlement in this file
 }
 
 Options is cli.Cli {
-  contract as "CONTRACT", owner as "OWNER", customer as "CUSTOMER"
+  contract as "CONTRACT", owner as "OWNER", customer as "CUSTOMER", settle as "--settle FILE"
 }
 
 type Failure { exit_code: u8, message: Text }
@@ -31,11 +35,23 @@ fn read_file<T: Owned>(file: cli.File, parse: fn(Str) -> T fails Invalid) -> T {
   }
 }
 
+fn price_settlement(call: PortCall, file: cli.File) -> Text {
+  points = Disputes(call).points
+  decisions = read_file(file, text => deal.read(call.contract.zone, points, text))
+  report.write_settled(call, settling.settle(call, points, decisions))
+}
+
 fn run(options: Options) {
   terms = read_file(options.contract, text => contract.read(text))
   owner = read_file(options.owner, text => account.read(terms, text))
   customer = read_file(options.customer, text => account.read(terms, text))
-  output = report.write(PortCall { contract: terms, owner, customer })
+  call = PortCall { contract: terms, owner, customer }
+  output = if options.settle is some(file) {
+    price_settlement(call, file)
+  } else {
+    report.write(call)
+  }
+
   io.with_stdout(add => add(output)) catch e {
     fail Failure { exit_code: 3, message: "the report is incomplete: {e.text()}" }
   }

@@ -5,6 +5,8 @@ const example_contract: Str = embed "../examples/contract.txt"
 const example_owner: Str = embed "../examples/owner.txt"
 const example_customer: Str = embed "../examples/customer.txt"
 const example_report: Str = embed "../examples/report.txt"
+const example_deal: Str = embed "../examples/deal.txt"
+const example_settled: Str = embed "../examples/settled.txt"
 
 fn with_example(scene: fn()) {
   scenarios.run(
@@ -14,6 +16,7 @@ fn with_example(scene: fn()) {
       ("contract", example_contract),
       ("owner", example_owner),
       ("customer", example_customer),
+      ("deal", example_deal),
     ],
     scene,
   )
@@ -64,5 +67,35 @@ test "a comment doesn't swallow the event after a word processor's line break" w
   with_example(() => {
     write_file("pasted", example_owner.replace("page 12\n", "page 12\u{2028}"))
     expect run_command("contract pasted owner").stdout.contains("The two charges are the same.")
+  })
+}
+
+const settle_command = "contract owner customer --settle deal"
+
+test "the example's settlement" with scenarios {
+  with_example(() => {
+    expect run_command(settle_command) == CommandResult { stdout: example_settled }
+  })
+}
+
+test "a mistake in a settlement is reported with its line, and nothing is printed" with scenarios {
+  with_example(() => {
+    write_file("deal", "owner concedes: 1-3\ncustomer concedes: 2\n")
+    expect run_command(settle_command)
+      == CommandResult { exit_code: 1, stderr: "port-time: deal:2: point 2 is given twice\n" }
+
+    write_file("deal", "owner concedes: 1\n\nsplit: 2 at 2027-03-04 10:00\n")
+    expect run_command(settle_command) == CommandResult {
+      exit_code: 1,
+      stderr: "port-time: deal:3: 2027-03-04 10:00 isn't inside point 2, 2027-03-04 08:00 to 10:00\n",
+    }
+  })
+}
+
+test "a settlement that can't be read exits with 2" with scenarios {
+  with_example(() => {
+    expect run_command("contract owner customer --settle x")
+      == CommandResult { exit_code: 2, stderr: "port-time: \"x\": no such file or folder\n" }
+    expect run_command("contract owner customer --settle").exit_code == 2
   })
 }

@@ -3,27 +3,45 @@ import printf
 import unicode
 import ./disputes { Concession, Disputes, Point }
 import ./interactions { Group }
-import ./minutes
+import ./minutes { Span }
 import ./money { Money }
 import ./periods { Period, Status }
 import ./port_call { PortCall }
 import ./quantities { show_length, show_money, show_parts, show_share, show_ticks }
+import ./settling { Ruling, Settled }
 import ./timeline { Side }
 
 pub fn write(call: PortCall, most_tried: Int = interactions.most_tried) -> Text {
+  found = Disputes(call)
+  reconcile(call, found, List.filled_by(found.points.size, index => index + 1), most_tried)
+}
+
+pub fn write_settled(
+  given: PortCall,
+  settled: Settled,
+  most_tried: Int = interactions.most_tried,
+) -> Text {
+  numbers = settled.open.map(index => index + 1)
+  usual = reconcile(settled.call, Disputes(settled.call), numbers, most_tried)
+  "{section("Settlement", ruling_list(given, settled))}\n{usual}"
+}
+
+// `numbers` has the number that the reader knows each point by.
+fn reconcile(call: PortCall, found: Disputes, numbers: [Int], most_tried: Int) -> Text {
   all_periods = periods.divide(call)
   agreed = all_periods.filter(period => period.is_agreed())
   disputed = all_periods.filter(period => not period.is_agreed())
-  found = Disputes(call)
   groups = interactions.find(found, most_tried)
   var sections: List<Text> = [
     summary(call),
     section("Agreed periods", agreed_table(call, agreed)),
-    section("Disputed periods", disputed_table(call, disputed, found.points)),
-    section("Points in dispute", point_list(call, found, groups)),
+    section("Disputed periods", disputed_table(call, disputed, found.points, numbers)),
+    section("Points in dispute", point_list(call, found, numbers, groups)),
   ]
   if not groups.is_empty() {
-    sections.push(section("Points that affect each other", group_list(call, found, groups)))
+    sections.push(
+      section("Points that affect each other", group_list(call, found, numbers, groups))
+    )
   }
 
   sections.join("\n")
@@ -38,6 +56,29 @@ fn amount(call: PortCall, value: Money) -> Text {
 fn show_charge(call: PortCall, charge: Money) -> Text {
   if charge == 0 { return "nothing due" }
   "{amount(call, charge.abs())} {if charge > 0 { "demurrage" } else { "despatch" }}"
+}
+
+// The charges come from running the clock again, and never from the values of the points.
+fn ruling_list(given: PortCall, settled: Settled) -> Text {
+  if settled.rulings.is_empty() { return "None.\n" }
+  var text = ""
+  for ruling in settled.rulings {
+    text.add("{ruling.index + 1}. {heading(given, ruling.point)}\n")
+    text.add("   Line {ruling.decision.line_number}: {show_ruling(given, ruling)}\n")
+  }
+
+  moves: List<List<Text>> = Side.all.map(side => {
+    moved = Concession { before: given.charge(side), after: settled.call.charge(side) }
+    ["{side.title}'s charge:", show_concession(given, moved)]
+  })
+
+  "{text}\n{unicode.format_table(moves, [])}"
+}
+
+fn show_ruling(call: PortCall, ruling: Ruling) -> Text {
+  if ruling.decision.way is :concedes(side) { return "the {side.name} concedes" }
+  if ruling.allowed.length() == 0 { return "split, allowing nothing" }
+  "split, allowing {show_with_length(call, ruling.allowed)}"
 }
 
 fn row(label: Str, cell: fn(Side) -> Text) -> List<Text> { [label, cell(:owner), cell(:customer)] }
@@ -110,14 +151,14 @@ fn agreed_table(call: PortCall, agreed: [Period]) -> Text {
   period_table(period_headings, agreed.map(period => period_cells(call, period)))
 }
 
-fn disputed_table(call: PortCall, disputed: [Period], points: [Point]) -> Text {
+fn disputed_table(call: PortCall, disputed: [Period], points: [Point], numbers: [Int]) -> Text {
   rows = disputed.map(period => {
     var during = List<Size>(), issues = List<Text>()
     for index, point in points {
       if point.span.overlaps(period.span) { during.push(index) }
     }
 
-    if not during.is_empty() { issues.push(name_points(during)) }
+    if not during.is_empty() { issues.push(name_points(during, numbers)) }
     if period.is_spent_on_one_side() { issues.push("whether the allowance is spent") }
     period_cells(call, period) + [issues.join("; ")]
   })
@@ -126,13 +167,13 @@ fn disputed_table(call: PortCall, disputed: [Period], points: [Point]) -> Text {
 }
 
 // Names points as the reader knows them, as in "points 1, 2 and 5".
-fn name_points(indexes: [Size]) -> Text {
-  numbers = indexes.map(index => "{index + 1}")
-  if numbers is [only] { return "point {only}" }
-  "points {numbers[..numbers.size - 1].join(", ")} and {numbers[numbers.size - 1]}"
+fn name_points(indexes: [Size], numbers: [Int]) -> Text {
+  named = indexes.map(index => "{numbers[index]}")
+  if named is [only] { return "point {only}" }
+  "points {named[..named.size - 1].join(", ")} and {named[named.size - 1]}"
 }
 
-fn point_list(call: PortCall, found: Disputes, groups: [Group]) -> Text {
+fn point_list(call: PortCall, found: Disputes, numbers: [Int], groups: [Group]) -> Text {
   if found.points.is_empty() { return "None.\n" }
   singly: List<List<Size>> = List.filled_by(found.points.size, index => [index])
   by_owner = found.price(:owner, singly)
@@ -144,8 +185,8 @@ fn point_list(call: PortCall, found: Disputes, groups: [Group]) -> Text {
   for index, point in found.points {
     var rows = evidence(call, point)
     rows.append(concession_rows(call, by_owner[index], by_customer[index]))
-    if flag(groups, index) is some(warning) { rows.push(["DON'T ADD:", warning]) }
-    blocks.push("{index + 1}. {heading(call, point)}\n{indented(rows)}")
+    if flag(groups, index, numbers) is some(warning) { rows.push(["DON'T ADD:", warning]) }
+    blocks.push("{numbers[index]}. {heading(call, point)}\n{indented(rows)}")
   }
 
   blocks.join("\n")
@@ -164,7 +205,11 @@ fn heading(call: PortCall, point: Point) -> Text {
     :cause(name) => "Only the {side} records {printf.replace_control_chars(name)}"
   }
 
-  "{subject}, {call.contract.zone.show_span(point.span)} ({show_length(point.span.length())})"
+  "{subject}, {show_with_length(call, point.span)}"
+}
+
+fn show_with_length(call: PortCall, span: Span) -> Text {
+  "{call.contract.zone.show_span(span)} ({show_length(span.length())})"
 }
 
 // Quotes the events that the point pairs, one account after the other.
@@ -199,15 +244,15 @@ fn show_concession(call: PortCall, concession: Concession) -> Text {
   "{amount(call, change.abs())} to the {gainer.name}, making it {show_charge(call, concession.after)}"
 }
 
-fn flag(groups: [Group], point: Size) -> Text? {
+fn flag(groups: [Group], point: Size, numbers: [Int]) -> Text? {
   at = try groups.find_where(group => group.points.has(point))
   links = groups[at].links else return "its value may depend on other points in group {at + 1}"
   others = links.filter(((from, _)) => from == point).map(((_, to)) => to)
-  "its value depends on {name_points(others)} (group {at + 1})"
+  "its value depends on {name_points(others, numbers)} (group {at + 1})"
 }
 
 // A group is priced by running the clock again, and never from the values of its points.
-fn group_list(call: PortCall, found: Disputes, groups: [Group]) -> Text {
+fn group_list(call: PortCall, found: Disputes, numbers: [Int], groups: [Group]) -> Text {
   sets = groups.map(group => group.points)
   by_owner = found.price(:owner, sets)
   by_customer = found.price(:customer, sets)
@@ -217,7 +262,7 @@ fn group_list(call: PortCall, found: Disputes, groups: [Group]) -> Text {
       + "running the clock again, with the whole group conceded at once.\n",
   ]
   for at, group in groups {
-    var title = "Group {at + 1}: {name_points(group.points)}"
+    var title = "Group {at + 1}: {name_points(group.points, numbers)}"
     if group.links is none {
       title.add("\n   These may affect each other. They're too many to try every combination.")
     }

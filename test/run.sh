@@ -6,4 +6,8 @@ examples=$(dirname "$0")/../examples
 "$PROGRAM" "$examples/contract.txt" "$examples/owner.txt" "$examples/customer.txt" > report
 diff "$examples/report.txt" report
 
+"$PROGRAM" "$examples/contract.txt" "$examples/owner.txt" "$examples/customer.txt" \
+  --settle "$examples/deal.txt" > report
+diff "$examples/settled.txt" report
+
 "$PROGRAM" --help | grep -q 'CONTRACT OWNER CUSTOMER'

@@ -1,0 +1,2 @@
+owner concedes: 1  # the holds had failed
+Customer concedes: Ship Crane
