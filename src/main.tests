@@ -99,3 +99,127 @@ test "a settlement that can't be read exits with 2" with scenarios {
     expect run_command("contract owner customer --settle").exit_code == 2
   })
 }
+
+const all_settled: Str = embed "golden/all_settled.txt"
+const partly_settled: Str = embed "golden/partly_settled.txt"
+const odd_minutes: Str = embed "golden/odd_minutes.txt"
+const starting_together: Str = embed "golden/starting_together.txt"
+
+test "with every point settled, there's one charge and no disputed period" with scenarios {
+  with_example(() => {
+    write_file("deal", "customer concedes: the rest\nsplit: rain\n")
+    expect run_command(settle_command) == CommandResult { stdout: all_settled }
+  })
+}
+
+const office_contract = """
+  currency: USD
+  allowance: 30h
+  demurrage: 24,000 per day
+  despatch: 12,000 per day
+  turn time: 6h
+  office hours: Mon-Fri 08:00 to 17:00
+  exception: rain, 0%, until spent
+  exception: ship crane, 50%, always
+  exception: weekend, 0%, until spent
+  weekly: weekend, Sat 12:00 to Mon 08:00
+  """
+
+fn with_office_hours(scene: fn()) {
+  scenarios.run(main, autostart: false, files: [("contract", office_contract)], scene)
+}
+
+test "open points keep their numbers, and are valued and flagged afresh" with scenarios {
+  with_office_hours(() => {
+    write_file(
+      "owner",
+      """
+        2027-03-04 16:00 notice
+        2027-03-05 08:00 to 09:00 rain
+        2027-03-05 14:00 to 16:00 rain
+        2027-03-05 20:00 to 22:00 ship crane
+        2027-03-08 18:00 completed
+        """,
+    )
+    write_file(
+      "customer",
+      """
+        2027-03-04 16:45 notice # on board
+        2027-03-05 06:00 to 10:00 rain
+        2027-03-05 13:00 to 19:00 rain # weather station
+        2027-03-05 20:00 to 2027-03-06 02:00 ship crane
+        2027-03-08 10:00 to 12:00 ship crane
+        2027-03-08 17:00 completed
+        """,
+    )
+    write_file(
+      "deal",
+      """
+        owner concedes: rain
+        customer concedes: 7-8
+        split: 2 at 2027-03-05 07:30
+        split: 5 at 2027-03-05 17:00
+        """,
+    )
+    expect run_command(settle_command) == CommandResult { stdout: partly_settled }
+  })
+}
+
+test "a split rounds down, and may move the start or the completion" with scenarios {
+  with_office_hours(() => {
+    write_file(
+      "owner",
+      """
+        2027-03-01 16:00 notice
+        2027-03-02 14:00 to 2027-03-04 10:45 work
+        2027-03-03 09:01 to 10:00 rain
+        2027-03-04 10:45 completed
+        """,
+    )
+    write_file(
+      "customer",
+      """
+        2027-03-01 17:00 notice
+        2027-03-02 14:00 to 2027-03-04 10:00 work
+        2027-03-03 09:00 to 10:00 rain
+        2027-03-03 15:00 to 15:31 rain
+        2027-03-04 10:00 completed
+        """,
+    )
+    write_file(
+      "deal",
+      """
+        split: notice, completed, rain
+        customer concedes: work
+        """,
+    )
+    expect run_command(settle_command) == CommandResult { stdout: odd_minutes }
+  })
+}
+
+test "points that start together have one order, with or without a settlement" with scenarios {
+  with_office_hours(() => {
+    write_file(
+      "owner",
+      """
+        2027-03-01 08:00 notice
+        2027-03-01 16:00 to 17:00 work
+        2027-03-02 14:00 completed
+        """,
+    )
+    write_file(
+      "customer",
+      """
+        2027-03-01 08:00 notice
+        2027-03-01 16:00 to 18:00 ship crane
+        2027-03-01 16:00 to 19:00 rain
+        2027-03-02 14:00 completed
+        """,
+    )
+    expect run_command("contract owner customer") == CommandResult { stdout: starting_together }
+
+    write_file("deal", "# nothing is agreed yet\n")
+    expect run_command(settle_command)
+      == CommandResult { stdout: "Settlement\n==========\nNone.\n\n{starting_together}" }
+  })
+}
