@@ -391,19 +391,38 @@ pub fn conceding(own: [Set<Text>], side: Side, conceded: [Difference]) -> List<S
   diary
 }
 
-// Tries every settlement of these differences.
-pub fn Call.links(self, differences: [Difference]) -> List<(Size, Size)> {
+// The two diaries as they now stand, and the differences that are open, each with its number.
+pub data Standing {
+  call: Call,
+  diaries: List<List<Set<Text>>>,
+  points: List<Difference>,
+  numbers: List<Int>,
+}
+
+pub fn Call.as_given(self) -> Standing {
+  points = @differences()
+  numbers = List.filled_by(points.size, index => index + 1)
+  Standing { call: self, diaries: Side.all.map(side => @diary(side)), points, numbers }
+}
+
+// Tries every settlement of the open differences.
+pub fn Standing.links(self) -> List<(Size, Size)> {
   // Nothing counts after both sides have completed, so the search leaves those hours out.
-  (_, end) = @extent()
-  own = @diary(:owner)
-  charges = List.filled_by(1 << differences.size, choice => {
+  (_, end) = @call.extent()
+  charges = List.filled_by(1 << @points.size, choice => {
     var conceded = List<Difference>()
-    for bit, difference in differences {
+    for bit, difference in @points {
       if ((choice >> bit) & 1) == 1 { conceded.push(difference) }
     }
 
-    @terms.exact_charge(conceding(own, :owner, conceded)[..end])
+    @call.terms.exact_charge(conceding(@diaries[0], :owner, conceded)[..end])
   })
 
-  links_among(differences.size, charges)
+  links_among(@points.size, charges)
+}
+
+// Whether both sides have this in that hour, which may be the one before the diaries begin.
+pub fn Call.shares(self, name: Str, hour: Int) -> Bool {
+  if hour >= 0 { return Side.all.all(side => @diary(side)[hour].has(name)) }
+  name == "waiting" or (name == "weekend" and @terms.weekends().any(times => times.covers(hour)))
 }

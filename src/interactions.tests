@@ -85,9 +85,7 @@ test "the flags are the model's, and a set that's too large to try misses none" 
 }
 
 test "the flags are the model's, under a calendar" (generated: Call) {
-  disputes = Disputes(generated.read())
-  differences = disputes.points.map(point => generated.difference_at(point))
-  expect_links(disputes, generated.links(differences))
+  expect_links(Disputes(generated.read()), generated.as_given().links())
 }
 
 fn expect_links(disputes: Disputes, expected: [(Size, Size)]) {

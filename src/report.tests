@@ -1,7 +1,9 @@
 import random
 import ./calendar_model { Call }
+import ./deal
 import ./model { read_call }
-import ./report_model { expected_report, groups_of, without_layout }
+import ./report_model { expected_report, expected_settlement, groups_of, without_layout }
+import ./settlement_model { Offer }
 
 const terms = """
   currency: EUR
@@ -58,8 +60,8 @@ test "a quoted line can't send control characters to the terminal" {
 
 // Every line is compared, so a sum of values can't be printed anywhere.
 test "the whole report is the model's" (generated: Call) {
-  points = generated.differences()
-  expected = expected_report(generated, points, groups_of(generated.links(points)))
+  given = generated.as_given()
+  expected = expected_report(given, groups_of(given.links()))
   expect without_layout(write(generated.read())) == expected
 }
 
@@ -71,7 +73,7 @@ test "a set that's too large to try is flagged, and priced as a whole" (
 ) {
   call = generated.read()
   groups = interactions.find(Disputes(call), limit)
-  expected = expected_report(generated, generated.differences(), groups)
+  expected = expected_report(generated.as_given(), groups)
   expect without_layout(write(call, most_tried: limit)) == expected
 }
 
@@ -165,4 +167,81 @@ test "no term or event is lost, however its lines are broken" (generated: Call, 
   owner = rebroken(generated.text(:owner), edit rng)
   customer = rebroken(generated.text(:customer), edit rng)
   expect findings(write(read_call(contract, owner, customer))) == findings(write(generated.read()))
+}
+
+fn settled_report(call: PortCall, text: Str) -> Text {
+  points = Disputes(call).points
+  write_settled(call, settling.settle(call, points, deal.read(call.contract.zone, points, text)))
+}
+
+test "the whole report of a settlement is the model's" (generated: Call, offer: Offer) {
+  (text, outcomes) = offer.written_for(generated)
+  settled = settlement_model.after(generated, outcomes)
+  expected =
+    expected_settlement(settled, outcomes) + expected_report(settled, groups_of(settled.links()))
+  expect without_layout(settled_report(generated.read(), text)) == expected
+}
+
+fn shuffled(text: Str, edit rng: random.Rng) -> Text {
+  var lines = text.lines()
+  rng.shuffle(edit lines)
+  lines.join("\n")
+}
+
+// The settlement and the summary, without the numbers of the lines.
+fn settled_and_charged(report: Str) -> List<Text> {
+  without_layout(report.cut_text("Agreed periods").0)
+    .map(line => if line.starts_with("Line ") { Text(line.cut(':').1 else line) } else { line })
+}
+
+test "reordering any file's lines changes nothing that's settled or charged" (
+  generated: Call,
+  offer: Offer,
+  seed: u64,
+) {
+  var rng = random.new(seed)
+  (text, _) = offer.written_for(generated)
+  contract = shuffled(generated.terms.text(), edit rng)
+  owner = shuffled(generated.text(:owner), edit rng)
+  customer = shuffled(generated.text(:customer), edit rng)
+  reordered = settled_report(read_call(contract, owner, customer), shuffled(text, edit rng))
+  expect settled_and_charged(reordered)
+    == settled_and_charged(settled_report(generated.read(), text))
+}
+
+test "conceding just one point or group gets the figure that was offered" (
+  generated: Call,
+  side: Side,
+) {
+  call = generated.read()
+  found = Disputes(call)
+  singly: List<List<Size>> = List.filled_by(found.points.size, index => [index])
+  sets = singly + interactions.find(found).map(group => group.points)
+  label = "If the {side.name} concedes: "
+  offered =
+    without_layout(write(call)).filter_map(line => line.strip_prefix(label).map(rest => Text(rest)))
+  expect offered.size == sets.size
+  for at, conceded in sets {
+    text = "{side.name} concedes: {conceded.map(index => "{index + 1}").join(", ")}"
+    lines = without_layout(settled_report(call, text))
+    expect lines.has("{side.title}'s charge: {offered[at]}")
+    expect lines.has("{side.other().title}'s charge: no change")
+  }
+}
+
+test "settling every point leaves nothing in dispute" (generated: Call, offer: Offer) {
+  (text, _) = Offer { ..offer, the_rest: none }.written_for(generated)
+  report = settled_report(generated.read(), "{text}\nsplit: the rest")
+  expect report.contains("The two charges are the same.") and report.ends_with(nothing_in_dispute)
+}
+
+test "settled points don't count towards the most that are tried" {
+  var stoppages = "2027-03-01 02:00 to 20:00 strike\n"
+  for hour in 0..interactions.most_tried {
+    stoppages.add("2027-03-01 {(hour + 3).zero_pad(2)}:00 to {(hour + 3).zero_pad(2)}:30 crane\n")
+  }
+
+  text = settled_report(read_call(terms, bare, bare + stoppages), "split: 2")
+  expect text.count("its value depends on point 1 (group 1)") == interactions.most_tried - 1
+  expect text.contains("Group 1: points 1, 3, 4, ") and not text.contains("may ")
 }

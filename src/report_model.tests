@@ -1,7 +1,8 @@
 // The report that a generated call should get, written from the model's figures alone. It's
 // compared line by line, without its layout.
-import ./calendar_model { Call, Difference, Port, Run, Terms, conceding }
+import ./calendar_model { Call, Difference, Port, Run, Standing, Terms, conceding }
 import ./interactions { Group }
+import ./settlement_model { Outcome }
 import ./timeline { Side }
 
 pub fn without_layout(report: Str) -> List<Text> {
@@ -9,11 +10,32 @@ pub fn without_layout(report: Str) -> List<Text> {
   lines.map(line => line.words().list().join(" "))
 }
 
-pub fn expected_report(call: Call, points: [Difference], groups: [Group]) -> List<Text> {
-  summary(call)
-    + periods(call, points)
-    + point_list(call, points, groups)
-    + group_list(call, points, groups)
+pub fn expected_report(standing: Standing, groups: [Group]) -> List<Text> {
+  summary(standing)
+    + periods(standing)
+    + point_list(standing, groups)
+    + group_list(standing, groups)
+}
+
+pub fn expected_settlement(settled: Standing, outcomes: [Outcome]) -> List<Text> {
+  if outcomes.is_empty() { return ["Settlement", "None."] }
+  call = settled.call
+  var lines: List<Text> = ["Settlement"]
+  for outcome in outcomes {
+    lines.push(heading(call, outcome.number, outcome.point))
+    (start, end) = outcome.allowed
+    how = if outcome.conceded_by is some(side) {
+      "the {side.name} concedes"
+    } else {
+      "split, allowing {span(call.terms.port, start * 60, end * 60)} ({end - start}h 00m)"
+    }
+
+    lines.push("Line {outcome.line}: {how}")
+  }
+
+  lines + Side.all.map(
+    side => "{side.title}'s charge: {change(call.terms, call.diary(side), settled.diaries[Int(side)])}"
+  )
 }
 
 // The points that are linked, directly or through others.
@@ -55,14 +77,14 @@ fn span(port: Port, start: Int, end: Int) -> Text {
   "{from} to {port.show(end).trim_prefix(from[.."2027-03-01 ".size])}"
 }
 
-fn numbered(points: [Size]) -> Text {
+fn numbered(standing: Standing, points: [Size]) -> Text {
   var text: Text = if points.size == 1 { "point " } else { "points " }
   for at, point in points {
     if at > 0 {
       text.add(if at == points.size - 1 { " and " } else { ", " })
     }
 
-    text.add_int(point + 1)
+    text.add_int(standing.numbers[point])
   }
 
   text
@@ -70,22 +92,28 @@ fn numbered(points: [Size]) -> Text {
 
 fn both(label: Str, cell: fn(Side) -> Text) -> Text { "{label} {cell(:owner)} {cell(:customer)}" }
 
-fn summary(call: Call) -> List<Text> {
+fn first_hour(standing: Standing, side: Side, is_wanted: fn(Set<Text>) -> Bool) -> Text {
+  hour = standing.diaries[Int(side)].find_where(is_wanted) else panic("it's before the horizon")
+  standing.call.terms.port.show(hour * 60)
+}
+
+fn summary(standing: Standing) -> List<Text> {
+  call = standing.call
   terms = call.terms
-  runs = Side.all.map(side => terms.run(call.diary(side)))
-  cents = Side.all.map(side => terms.cents(call.diary(side)))
+  runs = standing.diaries.map(diary => terms.run(diary))
+  cents = standing.diaries.map(diary => terms.cents(diary))
   gap = cents[0] - cents[1]
   [
     "The two accounts",
     "Owner Customer",
     both("Notice given", side => terms.port.show(call.notice(side) * 60)),
-    both("Clock starts", side => terms.port.show(terms.clock_start(call.notice(side)) * 60)),
+    both("Clock starts", side => first_hour(standing, side, names => not names.has("waiting"))),
     both("Allowance spent", side => match runs[Int(side)].spent_at {
       none => "never"
       some(0) => "from the start"
       some(minute) => terms.port.show(minute)
     }),
-    both("Loading completed", side => terms.port.show(call.completed(side) * 60)),
+    both("Loading completed", side => first_hour(standing, side, names => names.has("completed"))),
     both("Time allowed", _ => length(terms.allowance(), terms.parts())),
     both("Time counted", side => length(runs[Int(side)].counted)),
     both("Balance", side => {
@@ -125,8 +153,7 @@ fn cell(terms: Terms, names: Set<Text>, is_spent: Bool) -> Cell {
 
 data Row { start: Int, end: Int, owner: Cell, customer: Cell }
 
-fn rows(call: Call) -> List<Row> {
-  diaries = Side.all.map(side => call.diary(side))
+fn rows(call: Call, diaries: [List<Set<Text>>]) -> List<Row> {
   runs: List<Run> = diaries.map(diary => call.terms.run(diary))
   (start, end) = call.extent()
   var found = List<Row>()
@@ -147,9 +174,10 @@ fn rows(call: Call) -> List<Row> {
   found
 }
 
-fn periods(call: Call, points: [Difference]) -> List<Text> {
+fn periods(standing: Standing) -> List<Text> {
+  call = standing.call
   var agreed = List<Text>(), disputed = List<Text>()
-  for row in rows(call) {
+  for row in rows(call, standing.diaries) {
     times = "{span(call.terms.port, row.start, row.end)} {length((row.end - row.start) * 4)}"
     customer: Str = if row.customer == row.owner { "the same" } else { row.customer.text }
     line = "{times} {row.owner.text} {customer}"
@@ -159,11 +187,11 @@ fn periods(call: Call, points: [Difference]) -> List<Text> {
     }
 
     var during = List<Size>(), issues = List<Text>()
-    for index, point in points {
+    for index, point in standing.points {
       if max(point.start * 60, row.start) < min(point.end * 60, row.end) { during.push(index) }
     }
 
-    if not during.is_empty() { issues.push(numbered(during)) }
+    if not during.is_empty() { issues.push(numbered(standing, during)) }
     if row.owner.is_spent is some(is_spent) and row.customer.is_spent == (not is_spent) {
       issues.push("whether the allowance is spent")
     }
@@ -183,35 +211,43 @@ fn section(title: Str, first: Str, lines: List<Text>) -> List<Text> {
   top + lines
 }
 
-fn concessions(call: Call, conceded: [Difference]) -> List<Text> {
+fn change(terms: Terms, before: [Set<Text>], after: [Set<Text>]) -> Text {
+  cents = terms.cents(after)
+  moved = cents - terms.cents(before)
+  if moved == 0 { return "no change" }
+  "{money(moved)} to the {if moved < 0 { "customer" } else { "owner" }}, making it {charge(cents)}"
+}
+
+fn concessions(standing: Standing, conceded: [Difference]) -> List<Text> {
   Side.all.map(side => {
-    own = call.diary(side)
-    after = call.terms.cents(conceding(own, side, conceded))
-    change = after - call.terms.cents(own)
-    if change == 0 { return "If the {side.name} concedes: no change" }
-    gainer = if change < 0 { "customer" } else { "owner" }
-    "If the {side.name} concedes: {money(change)} to the {gainer}, making it {charge(after)}"
+    own = standing.diaries[Int(side)]
+    "If the {side.name} concedes: {change(standing.call.terms, own, conceding(own, side, conceded))}"
   })
 }
 
-fn point_list(call: Call, points: [Difference], groups: [Group]) -> List<Text> {
-  var lines = List<Text>()
-  for index, point in points {
-    subject: Text = match point.name {
-      "waiting" => "The {point.side.name} says that the clock hadn't started"
-      "completed" => "The {point.side.name} says that loading was over"
-      else => "Only the {point.side.name} records {point.name}"
-    }
+fn heading(call: Call, number: Int, point: Difference) -> Text {
+  subject: Text = match point.name {
+    "waiting" => "The {point.side.name} says that the clock hadn't started"
+    "completed" => "The {point.side.name} says that loading was over"
+    else => "Only the {point.side.name} records {point.name}"
+  }
 
-    times = span(call.terms.port, point.start * 60, point.end * 60)
-    lines.push("{index + 1}. {subject}, {times} ({point.end - point.start}h 00m)")
+  times = span(call.terms.port, point.start * 60, point.end * 60)
+  "{number}. {subject}, {times} ({point.end - point.start}h 00m)"
+}
+
+fn point_list(standing: Standing, groups: [Group]) -> List<Text> {
+  call = standing.call
+  var lines = List<Text>()
+  for index, point in standing.points {
+    lines.push(heading(call, standing.numbers[index], point))
     lines.append(evidence(call, :owner, point) + evidence(call, :customer, point))
-    lines.append(concessions(call, [point]))
+    lines.append(concessions(standing, [point]))
     for at, group in groups {
       if not group.points.has(index) { continue }
       if group.links is some(links) {
         others = group.points.filter(other => links.has((index, other)))
-        lines.push("DON'T ADD: its value depends on {numbered(others)} (group {at + 1})")
+        lines.push("DON'T ADD: its value depends on {numbered(standing, others)} (group {at + 1})")
       } else {
         lines.push("DON'T ADD: its value may depend on other points in group {at + 1}")
       }
@@ -236,7 +272,7 @@ fn evidence(call: Call, side: Side, point: Difference) -> List<Text> {
   if lines.is_empty() { ["{side.title}: no matching event"] } else { lines }
 }
 
-fn group_list(call: Call, points: [Difference], groups: [Group]) -> List<Text> {
+fn group_list(standing: Standing, groups: [Group]) -> List<Text> {
   if groups.is_empty() { return [] }
   var lines: List<Text> = [
     "Points that affect each other",
@@ -244,12 +280,12 @@ fn group_list(call: Call, points: [Difference], groups: [Group]) -> List<Text> {
     "running the clock again, with the whole group conceded at once.",
   ]
   for at, group in groups {
-    lines.push("Group {at + 1}: {numbered(group.points)}")
+    lines.push("Group {at + 1}: {numbered(standing, group.points)}")
     if group.links is none {
       lines.push("These may affect each other. They're too many to try every combination.")
     }
 
-    lines.append(concessions(call, group.points.map(index => points[index])))
+    lines.append(concessions(standing, group.points.map(index => standing.points[index])))
   }
 
   lines
