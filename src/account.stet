@@ -153,6 +153,20 @@ fn beginning(notice: Minute, marks: [Mark]) -> Minute {
 
 // The account with `withdrawn` taken out of it, and then `allowed` put in.
 pub fn Account.amended(self, withdrawn: [Mark], allowed: [Mark], extent: Span) -> Account {
+  proved require extent.start <= @extent.start and @extent.end <= extent.end
+  proved require every minute in earliest..extent.start {
+    not asserts(withdrawn, :waiting, minute) and not asserts(allowed, :work, minute)
+  }
+
+  proved require every minute in extent.end..latest { not asserts(withdrawn, :completed, minute) }
+
+  claim result.notice == @notice and result.extent == extent
+  claim every fact: Fact, minute: Int {
+    result.says(fact, minute)
+      == (asserts(allowed, fact, minute)
+        or (@says(fact, minute) and not asserts(withdrawn, fact, minute)))
+  }
+
   marks = timeline.without(@marks, withdrawn) + allowed.filter(mark => mark.span.length() > 0)
   Account { notice: @notice, marks, extent, entries: @entries }
 }

@@ -38,6 +38,8 @@ pub spec fn PortCall.says_alone(self, side: Side, fact: Fact, minute: Int) -> Bo
 
 // Whether both sides have the fact at this minute, from their accounts or from the calendar.
 pub fn PortCall.shares(self, fact: Fact, minute: Minute) -> Bool {
+  claim result == (@facts_at(:owner, minute).has(fact) and @facts_at(:customer, minute).has(fact))
+
   then = Mark { fact, span: Span { start: minute, end: minute + 1 } }
   (@owner.marks.any(mark => mark.overlaps(then))
       and @customer.marks.any(mark => mark.overlaps(then)))

@@ -1,9 +1,12 @@
 // Rewrites both accounts as a settlement says, so that the usual clock can be run on them.
+part proofs/settling
+
+import ./counting { Fact, count_alike, same_facts }
 import ./deal { Decision, Way }
-import ./disputes { Point }
-import ./minutes { Minute, Span }
+import ./disputes { Disputes, Point, lists_differences }
+import ./minutes { Minute, Span, earliest, latest }
 import ./port_call { PortCall }
-import ./timeline { Mark }
+import ./timeline { Mark, Side, asserts }
 
 // Of the point's minutes, both accounts have its fact in just those that are allowed.
 pub data Ruling { index: Size, point: Point, decision: Decision, allowed: Span }
@@ -14,10 +17,72 @@ pub data Settled {
   open: List<Size>,  // The position that each of this call's points had before the settlement.
 }
 
+spec fn is_shared(call: PortCall, fact: Fact, minute: Int) -> Bool {
+  every side: Side { call.facts_at(side, minute).has(fact) }
+}
+
+// Whether this way of settling the point allows its fact in one of its minutes.
+pub spec fn allows(call: PortCall, point: Point, way: Way, minute: Int) -> Bool {
+  (start, end) = (point.span.start, point.span.end)
+  is_later = is_shared(call, point.fact, end) and not is_shared(call, point.fact, start - 1)
+  match way {
+    :concedes(side) => call.facts_at(side.other(), minute).has(point.fact)
+    :split => 2 * (if is_later { end - minute } else { minute - start + 1 }) <= end - start
+    :split_at(cut) => is_later == (minute >= cut)
+  }
+}
+
+pub spec fn is_decided(points: [Point], decisions: [Decision?], fact: Fact, minute: Int) -> Bool {
+  any i in 0..min(points.size, decisions.size) {
+    decisions[i] is not none
+      and points[i].fact == fact
+      and points[i].span.start <= minute < points[i].span.end
+  }
+}
+
+// In a settled point, both accounts have just what's allowed. Nothing else has changed.
+pub spec fn is_settled_as(
+  settled: PortCall,
+  given: PortCall,
+  points: [Point],
+  decisions: [Decision?],
+) -> Bool {
+  identical(settled.contract, given.contract)
+    and decisions.size == points.size
+    and (every i in 0..points.size {
+      every side: Side, minute: Int {
+        if decisions[i] is some(decision) and points[i].span.start <= minute < points[i].span.end {
+          settled.facts_at(side, minute).has(points[i].fact)
+            == allows(given, points[i], decision.way, minute)
+        }
+      }
+    })
+    and every side: Side, fact: Fact, minute: Int {
+      is_decided(points, decisions, fact, minute)
+        or settled.facts_at(side, minute).has(fact) == given.facts_at(side, minute).has(fact)
+    }
+}
+
 // There's a decision for each of the call's points, or none if it stays open.
 pub fn settle(call: PortCall, points: [Point], decisions: [Decision?]) -> Settled {
+  require decisions.size == points.size
+  proved require lists_differences(points, call)
+
+  claim is_settled_as(result.call, call, points, decisions)
+  claim are_rulings_on(result.rulings, call, points, decisions, points.size)
+  claim every index: Size {
+    result.open.has(index) == (index < points.size and decisions[index] is none)
+  }
+
+  claim result.call.owner.notice == call.owner.notice
+    and result.call.customer.notice == call.customer.notice
+  claim result.call.extent() == call.extent()
+
   var rulings = List<Ruling>(), open = List<Size>()
   for index, point in points {
+    invariant are_rulings_on(rulings, call, points, decisions, index)
+    invariant every i: Size { open.has(i) == (i < index and decisions[i] is none) }
+
     if decisions[index] is some(decision) {
       rulings.push(Ruling {
         index,
@@ -30,10 +95,17 @@ pub fn settle(call: PortCall, points: [Point], decisions: [Decision?]) -> Settle
     }
   }
 
-  Settled { call: amend(call, rulings), rulings, open }
+  settled = amend(call, rulings)
+  proof rulings_settle_their_points(settled, call, points, decisions, rulings)
+  Settled { call: settled, rulings, open }
 }
 
 fn allowed_part(call: PortCall, point: Point, way: Way) -> Span {
+  require if way is :split_at(cut) { point.span.start < cut < point.span.end }
+  proved require is_difference(point, call)
+
+  claim is_allowed_part(result, call, point, way)
+
   span = point.span
   match way {
     :concedes(side) => if side == point.asserted_by {
@@ -63,6 +135,14 @@ fn allows_later_part(call: PortCall, point: Point) -> Bool {
 }
 
 fn amend(call: PortCall, rulings: [Ruling]) -> PortCall {
+  proved require every ruling in rulings {
+    is_difference(ruling.point, call) and lies_within(ruling.allowed, ruling.point.span)
+  }
+
+  claim is_amended_by(result, call, rulings)
+  claim result.owner.notice == call.owner.notice and result.customer.notice == call.customer.notice
+  claim result.extent() == call.extent()
+
   withdrawn = rulings.map(ruling => Mark { fact: ruling.point.fact, span: ruling.point.span })
   allowed = rulings.map(ruling => Mark { fact: ruling.point.fact, span: ruling.allowed })
   extent = call.extent()

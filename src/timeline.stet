@@ -50,16 +50,41 @@ pub spec fn asserted_at(marks: [Mark], minute: Int) -> [Fact] {
 
 // What's left of the marks, once all that `withdrawn` asserts has been cut out of them.
 pub fn without(marks: [Mark], withdrawn: [Mark]) -> List<Mark> {
+  claim every fact: Fact, minute: Int {
+    asserts(result, fact, minute)
+      == (asserts(marks, fact, minute) and not asserts(withdrawn, fact, minute))
+  }
+
   var left = copy marks
-  for gone in withdrawn { cut_out(edit left, gone) }
+  for at, gone in withdrawn {
+    invariant every fact: Fact, minute: Int {
+      asserts(left, fact, minute)
+        == (asserts(marks, fact, minute) and not asserts(withdrawn[..at], fact, minute))
+    }
+
+    cut_out(edit left, gone)
+  }
+
   left
 }
 
 fn cut_out(edit marks: List<Mark>, gone: Mark) {
+  claim every fact: Fact, minute: Int {
+    asserts(marks, fact, minute)
+      == (asserts(old marks, fact, minute) and not (gone.fact == fact and gone.span.covers(minute)))
+  }
+
   hit = marks.filter(mark => mark.overlaps(gone))
   if hit.is_empty() { return }
   marks.retain(mark => not mark.overlaps(gone))
-  for mark in hit {
+  spec missed = marks
+  for at, mark in hit {
+    invariant every fact: Fact, minute: Int {
+      asserts(marks, fact, minute)
+        == (asserts(missed, fact, minute)
+          or (asserts(hit[..at], fact, minute) and not gone.span.covers(minute)))
+    }
+
     if mark.span.start < gone.span.start {
       marks.push(Mark { ..mark, span: Span { ..mark.span, end: gone.span.start } })
     }
