@@ -5,6 +5,7 @@ import ./counting { Fact, count_alike, same_facts }
 import ./deal { Decision, Way }
 import ./disputes { Disputes, Point, lists_differences }
 import ./minutes { Minute, Span, earliest, latest }
+import ./periods
 import ./port_call { PortCall }
 import ./timeline { Mark, Side, asserts }
 
@@ -150,5 +151,93 @@ fn amend(call: PortCall, rulings: [Ruling]) -> PortCall {
     contract: call.contract,
     owner: call.owner.amended(withdrawn, allowed, extent),
     customer: call.customer.amended(withdrawn, allowed, extent),
+  }
+}
+
+// What's still in dispute is just the open points, so none is lost and no new one is made.
+pub proof fn only_open_points_are_left(call: PortCall, points: [Point], decisions: [Decision?]) {
+  require lists_differences(points, call), decisions.size == points.size
+
+  claim if settle(call, points, decisions) returns settled {
+    every side: Side, fact: Fact, minute: Int {
+      settled.call.says_alone(side, fact, minute)
+        == (call.says_alone(side, fact, minute) and not is_decided(points, decisions, fact, minute))
+    }
+  }
+}
+
+pub proof fn settling_every_point_leaves_one_charge(
+  call: PortCall,
+  points: [Point],
+  decisions: [Decision?],
+) {
+  require lists_differences(points, call), decisions.size == points.size
+  require every decision in decisions { decision is not none }
+
+  claim if settle(call, points, decisions) returns settled
+      and settled.call.charge(:owner) returns owner
+      and settled.call.charge(:customer) returns customer {
+    owner == customer
+  }
+
+  claim if settle(call, points, decisions) returns settled
+      and periods.divide(settled.call) returns divided {
+    every period in divided { period.is_agreed() }
+  }
+
+  if settle(call, points, decisions) returns settled {
+    prove every minute in earliest..=latest {
+      settled.call.clock_at(:owner, minute) == settled.call.clock_at(:customer, minute)
+    } by {
+      settled_clocks_agree(settled.call, call, points, decisions, minute)
+    }
+
+    if periods.divide(settled.call) returns divided {
+      prove every period in divided { period.is_agreed() } by {
+        prove settled.call.gain(:owner, period.span.start)
+          == settled.call.gain(:customer, period.span.start)
+      }
+    }
+  }
+}
+
+// A side that concedes one of the sets that the report prices, and settles nothing else, gets the
+// figure that was offered. The other side's charge stays as it was.
+pub proof fn a_concession_gets_the_figure_offered(
+  call: PortCall,
+  side: Side,
+  sets: [List<Size>],
+  at: Size,
+  decisions: [Decision?],
+) {
+  require at < sets.size, concedes_just(decisions, side, sets[at])
+  require if Disputes(call) returns found { decisions.size == found.points.size }
+
+  claim if Disputes(call) returns found
+      and found.price(side, sets) returns offered
+      and settle(call, found.points, decisions) returns settled
+      and settled.call.charge(side) returns charge {
+    charge == offered[at].after
+  }
+
+  claim if Disputes(call) returns found
+      and settle(call, found.points, decisions) returns settled
+      and settled.call.charge(side.other()) returns after
+      and call.charge(side.other()) returns before {
+    after == before
+  }
+
+  if Disputes(call) returns found and settle(call, found.points, decisions) returns settled {
+    conceded_clocks(settled.call, found, decisions, side, sets[at])
+  }
+}
+
+pub spec fn concedes_just(decisions: [Decision?], side: Side, conceded: [Size]) -> Bool {
+  every i in 0..decisions.size {
+    if decisions[i] is some(decision) {
+      conceded.has(i) and decision.way == :concedes(side)
+    } else {
+      not conceded.has(i)
+    }
   }
 }
