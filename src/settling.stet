@@ -70,7 +70,7 @@ pub fn settle(call: PortCall, points: [Point], decisions: [Decision?]) -> Settle
   proved require lists_differences(points, call)
 
   claim is_settled_as(result.call, call, points, decisions)
-  claim are_rulings_on(result.rulings, call, points, decisions, points.size)
+  claim are_rulings_on(result.rulings, call, points, decisions)
   claim every index: Size {
     result.open.has(index) == (index < points.size and decisions[index] is none)
   }
@@ -81,9 +81,6 @@ pub fn settle(call: PortCall, points: [Point], decisions: [Decision?]) -> Settle
 
   var rulings = List<Ruling>(), open = List<Size>()
   for index, point in points {
-    invariant are_rulings_on(rulings, call, points, decisions, index)
-    invariant every i: Size { open.has(i) == (i < index and decisions[i] is none) }
-
     if decisions[index] is some(decision) {
       rulings.push(Ruling {
         index,

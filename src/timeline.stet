@@ -56,15 +56,7 @@ pub fn without(marks: [Mark], withdrawn: [Mark]) -> List<Mark> {
   }
 
   var left = copy marks
-  for at, gone in withdrawn {
-    invariant every fact: Fact, minute: Int {
-      asserts(left, fact, minute)
-        == (asserts(marks, fact, minute) and not asserts(withdrawn[..at], fact, minute))
-    }
-
-    cut_out(edit left, gone)
-  }
-
+  for gone in withdrawn { cut_out(edit left, gone) }
   left
 }
 

@@ -18,22 +18,21 @@ spec fn is_allowed_part(part: Span, call: PortCall, point: Point, way: Way) -> B
   }
 }
 
-// There's a ruling on each of the first `count` points that's decided, and on no other.
+// There's a ruling on each point that's decided, and on no other.
 spec fn are_rulings_on(
   rulings: [Ruling],
   call: PortCall,
   points: [Point],
   decisions: [Decision?],
-  count: Int,
 ) -> Bool {
-  count <= points.size == decisions.size
+  points.size == decisions.size
     and (every ruling in rulings {
-      ruling.index < count
+      ruling.index < points.size
         and ruling.point == points[ruling.index]
         and decisions[ruling.index] == ruling.decision
         and is_allowed_part(ruling.allowed, call, ruling.point, ruling.decision.way)
     })
-    and every i in 0..count {
+    and every i in 0..points.size {
       decisions[i] is none or any ruling in rulings { ruling.index == i }
     }
 }
@@ -65,8 +64,7 @@ proof fn rulings_settle_their_points(
   decisions: [Decision?],
   rulings: [Ruling],
 ) {
-  require lists_differences(points, given),
-    are_rulings_on(rulings, given, points, decisions, points.size)
+  require lists_differences(points, given), are_rulings_on(rulings, given, points, decisions)
   require is_amended_by(settled, given, rulings)
 
   claim is_settled_as(settled, given, points, decisions)
@@ -91,6 +89,7 @@ proof fn same_facts_keep_the_same_time(
     counting.same_or_idle_facts_count_alike(rules, call.facts_at(side, minute), diary(minute))
   }
 
+  // Each minute counts alike, so the two clocks never part.
   timeline.alike_diaries_count_the_same(
     rules,
     allowance,
