@@ -7,6 +7,8 @@
 
 That prints [examples/report.txt](examples/report.txt). There, two hours of disputed rain cost the owner USD 46,000 to concede, since they push the end of the allowance past a weekend. The disputed notice does the same, so the two are flagged, and priced again as a group.
 
+Add `--settle FILE` to [price a settlement](#a-settlement).
+
 It exits with 0 after a report, 1 for a mistake in a file, 2 for a wrong command line or a file that can't be read, and 3 if the report couldn't be written.
 
 ## The contract
@@ -28,6 +30,8 @@ A text file with one term on each line. `#` starts a comment. The first three te
 
 Where exceptions overlap, the lowest rate applies. So a cause can have two lines, such as `0%, until spent` and `50%, always`, to count as nothing on laytime and as half on demurrage.
 
+Full laytime with half demurrage can't be written, since a minute never counts for less on demurrage than on laytime. `100%, until spent` with `50%, always` is accepted, but halves laytime too.
+
 ## An account
 A text file with one event on each line, in any order, in the port's local time. A comment is quoted in the report, so it's a good place for the source.
 
@@ -44,6 +48,37 @@ An account needs a `notice` and a `completed`. Any other event is `work`, or a c
 - A point is flagged **DON'T ADD** if its value depends on another, under any way of settling the rest. Each such group is priced by running the clock again. Values are never totalled.
 - If more than 14 points might affect each other, there are too many combinations to try. They're all flagged, and the report says "may".
 
+## A settlement
+A text file that says how some of the points are settled. Comments, line breaks, case and times work as in the other files.
+
+    owner concedes: 1, 4-7, ship crane
+    customer concedes: the rest
+    split: rain, notice
+    split: 9 at 2027-03-04 09:15
+
+- A **number** is a point's number in the report without `--settle`, and `4-7` includes both ends. A **name** means every point about that cause, or about `work`, `completed` or `notice` (the clock's start), whoever asserts it. A number outranks a name, and **the rest** is every point that nothing else chooses. Any other point stays open.
+- A side that **concedes** takes the other's word on the point.
+- A **split** allows what's asserted, in both accounts, for half the point's minutes, rounded down. That's the later part if both sides have the fact in the minute after the point but not in the minute before, and otherwise the earlier part. To cut somewhere else, give the point's number alone, with `at` and a time inside it.
+- The file is refused if a number or a name matches no point, a range runs backward, or a number, a name or `the rest` is given twice.
+
+In [examples/deal.txt](examples/deal.txt), the owner concedes the notice and the customer the crane:
+
+    tmp/main examples/contract.txt examples/owner.txt examples/customer.txt --settle examples/deal.txt
+
+That prints [examples/settled.txt](examples/settled.txt), which begins:
+
+    Settlement
+    ==========
+    1. The customer says that the clock hadn't started, 2027-03-03 14:00 to 17:00 (3h 00m)
+       Line 1: the owner concedes
+    3. Only the customer records ship crane, 2027-03-10 06:00 to 10:00 (4h 00m)
+       Line 2: the customer concedes
+
+    Owner's charge:     USD 47,000.00 to the customer, making it USD 56,500.00 demurrage
+    Customer's charge:  USD 2,000.00 to the owner, making it USD 54,500.00 demurrage
+
+The usual report follows, for the accounts as settled. It lists just the open points, under their old numbers, and values and flags them afresh. So the rain that was worth USD 46,000 is now worth USD 2,000.
+
 ## What's proved, and what's tested
 The proofs start once the files have been read, and stop before the figures are put into words. They hold for any contract and events, in any run that doesn't panic.
 
@@ -56,10 +91,13 @@ Proved:
 - **Points.** Every difference between the accounts is in exactly one point. A point is an unbroken stretch of one difference, and has nothing else.
 - **Concessions.** The figure for a point or a group is the charge of that side's account, counted a minute at a time, with the other side's word taken on just those points. It's measured from that side's charge in the summary, and conceding every point arrives at the other side's.
 - **The calendar.** The summary, the periods and the points all count the same weekly times and holidays, wherever the call begins and ends. A notice takes effect in the first minute from then on that the office is open. Which days a weekly time or the office's hours fall on, and turning a day's local times into minutes, are only tested.
+- **Settlements.** In a settled point, both accounts have just what the concession or the split allows, and nothing else in them changes. What's left in dispute is just the open points. All of the above holds for the accounts as settled, so their charges are the clock's. Which line chooses which point is only tested.
+- **Offers.** A side that concedes one point or group, with nothing else settled, gets the figure that was offered for it, and the other side's charge doesn't move. With every point settled, there's one charge and no disputed period.
 
 Only tested:
-- Against separate slow models, on generated calls: which points affect each other, and every line of the report apart from its layout. So that's what shows that each value, flag and group is printed under the right point, that the right causes and source lines are named, and that no sum is printed. These calls have weekly times, holidays, office hours and seven changes of the clocks.
+- Against separate slow models, on generated calls: which points affect each other, and every line of the report apart from its layout. So that's what shows that each value, flag and group is printed under the right point, that the right causes and source lines are named, and that no sum is printed. It also covers the order of points that start together, and a settlement's report, with its open points' numbers and its settled start and completion. These calls have weekly times, holidays, office hours and seven changes of the clocks.
 - On generated calls and by examples: reading the files, with any kind of line break, and time zones. Reading includes finding an account's earliest notice, and starting its clock once that takes effect and the turn time has run.
+- On generated calls: that reordering any file's lines changes nothing that's settled or charged.
 - By examples: refusing a line that can't be understood, the exit codes and the report's layout.
 
-Checked at run time: overflow, indexes, and that a weekly time starts no more than a day before its date does in UTC and ends within eight days of it, which the calendar's proof relies on.
+Checked at run time: overflow, indexes, that a split's time is inside its point, and that a weekly time starts no more than a day before its date does in UTC and ends within eight days of it, which the calendar's proof relies on.
