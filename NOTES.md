@@ -45,3 +45,4 @@
 - Office hours and turn time don't move a settled start. It may come before that side's own notice, or after its completion.
 - A settled completion may come before that side's notice or the end of its work. Nothing counts after it, and nothing is refused.
 - "Notice given", the quoted lines and the span of the periods are those of the accounts as given. Values, flags and groups are worked out among the open points alone.
+- Just one settlement is read. If `--settle` is given twice, it's the last.
