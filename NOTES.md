@@ -1,11 +1,11 @@
 # Notes
 
 ## Open questions
-- **May a split with `at` choose anything else?** The ticket says that `at` follows a split's only number. So `split: rain, 9 at 2027-03-04 09:15` is refused, since the time might be meant for the rain too. Two lines do the job.
+None.
 
 ## What must always hold
 1. Each minute counts once, at its applicable rate, however many exceptions overlap.
-2. An exception that lapses takes nothing off once the allowance is spent, and one that always applies still does.
+2. An exception that lapses takes nothing off once the allowance is spent, and one that always applies still does. One that says `once spent` takes nothing off until then, and applies from then on.
 3. Identical accounts produce identical charges and no dispute, however their lines are ordered, divided or commented. A side's charge depends only on its own account and the contract.
 4. Every minute of the call is in exactly one agreed or disputed period, and a side's periods add up to its time counted.
 5. The value of a point is what the charge really moves by when that point alone is conceded. It starts from that side's charge in the summary, and conceding every point arrives at the other side's.
@@ -14,6 +14,7 @@
 8. A settlement's charges are what the clock gives on the accounts as settled, and never a sum of values. A side that concedes just one point or group gets the figure that the report offered for it.
 9. With every point settled, there's one charge and no disputed period.
 10. Reordering any file's lines never changes what is settled or charged.
+11. A `once spent` exception never moves the minute at which an account's allowance is spent, and never changes the charge of an account whose allowance is never spent.
 
 ## Other rules
 - Each unbroken stretch for which just one account asserts something is one point. So if both ends of a shower are disputed, that's two points.
@@ -25,7 +26,7 @@
 - A weekly time or a holiday begins and ends when the port's clocks first reach its times, even if they skip or repeat them.
 - An account may record a weekly cause or a holiday itself. That's a point only where the contract's calendar doesn't have it, whether during the call or outside it.
 - Between the clock's start and completion, time counts whether or not anyone works.
-- The minute in which the allowance runs out counts at its laytime rate. Exceptions lapse from the next minute.
+- The minute in which the allowance runs out counts at its laytime rate. From the next minute, `until spent` exceptions lapse and `once spent` ones apply. With an allowance of nothing, that's so from the start.
 - Turn time is elapsed time. It runs through weekends, holidays and rain.
 - If an account has several notices, the earliest counts. A side that calls a notice invalid leaves it out, and gives the time from which it accepts one.
 - Two notices that start the clock at the same minute aren't a point. The summary shows both.
@@ -42,6 +43,7 @@
 - A number is just digits, and a range is two numbers with a hyphen and no spaces. A cause whose name looks like either, or is `the rest`, has to be chosen by its points' numbers.
 - A number or a name that matches no point is refused, and so is any choice that's given twice, even on one line or to the same effect. It's no mistake if numbers outrank all of a name's points, or if nothing is left for `the rest`.
 - A split allows half of a point's minutes, rounded down, or cuts it at the date and time after `at`, which must be strictly inside it. It allows the later part if the accounts as given, with the contract's calendar, share the fact in the minute after the point and not in the minute before. Otherwise it allows the earlier part. The calendar counts for this even outside the call.
+- A split with `at` chooses one point and nothing else. So `split: rain, 9 at 2027-03-04 09:15` is refused.
 - Office hours and turn time don't move a settled start. It may come before that side's own notice, or after its completion.
 - A settled completion may come before that side's notice or the end of its work. Nothing counts after it, and nothing is refused.
 - "Notice given", the quoted lines and the span of the periods are those of the accounts as given. Values, flags and groups are worked out among the open points alone.
