@@ -2,7 +2,7 @@
 import time
 import ./allowance { Allowance }
 import ./calendar { Weekly }
-import ./counting { Exception, Fact, Rules }
+import ./counting { Exception, Fact, Rules, Scope }
 import ./lines { Line, invalid }
 import ./local_time { PortZone }
 import ./minutes { Length, Minute, Span }
@@ -95,25 +95,20 @@ fn Contract.set(edit self, term: Term, value: Str) {
   }
 }
 
-// Whether an exception lapses has no default, since so much money can turn on it.
+// An exception's scope has no default, since so much money can turn on it.
 fn read_exception(value: Str) -> Exception {
   parts = value.split(',').map(part => lines.name(part))
   misread = invalid(
     "expected 'CAUSE, SHARE, until spent' or 'CAUSE, SHARE, always', "
       + "and then ', unless used' or nothing"
   )
-  [cause, share, extent, ..] = parts else fail misread
+  [cause, share, words, ..] = parts else fail misread
   unless_used = parts.size == 4 and parts[3] == "unless used"
   if cause.is_empty() or (parts.size > 3 and not unless_used) { fail misread }
   if cause is "notice" | "work" | "completed" { fail invalid("'{cause}' can't be an exception") }
 
-  lapses = match extent {
-    "until spent" => true
-    "always" => false
-    else => fail misread
-  }
-
-  Exception { cause, share: quantities.read_share(share), lapses, unless_used }
+  scope = Scope.all.first_where(known => known.words == words) else fail misread
+  Exception { cause, share: quantities.read_share(share), scope, unless_used }
 }
 
 pub fn Contract.has_cause(self, name: Str) -> Bool {

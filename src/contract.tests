@@ -29,8 +29,8 @@ test "every term is read" {
   expect contract.rules == Rules {
     early_work: full / 2,
     exceptions: [
-      Exception { cause: "rain", share: 0, lapses: true },
-      Exception { cause: "ship's crane", share: full * 2 / 3, lapses: false, unless_used: true },
+      Exception { cause: "rain", share: 0, scope: :until_spent },
+      Exception { cause: "ship's crane", share: full * 2 / 3, scope: :always, unless_used: true },
     ],
   }
 }

@@ -24,10 +24,16 @@ pub fn Fact.name(self) -> Str {
   }
 }
 
+// When an exception holds, and the words that a contract uses for that.
+pub table Scope | words: Str    | on_laytime: Bool | on_demurrage: Bool {
+  until_spent   | "until spent" | true             | false
+  always        | "always"      | true             | true
+}
+
 pub data Exception {
   cause: Text,
   share: Share,
-  lapses: Bool,               // It stops applying once the allowance is spent.
+  scope: Scope,
   unless_used: Bool = false,  // It doesn't apply while work goes on.
 }
 
@@ -38,16 +44,16 @@ pub data Rules {
 
 pub fn Exception.applies(self, facts: [Fact], is_spent: Bool) -> Bool {
   claim if not facts.has(:cause(@cause)) { not result }
-  claim if @lapses and is_spent { not result }
+  claim if @scope is :until_spent and is_spent { not result }
   claim if @unless_used and facts.has(:work) { not result }
 
   // Nothing else lifts an exception.
   claim if facts.has(:cause(@cause)) and not result {
-    (@lapses and is_spent) or (@unless_used and facts.has(:work))
+    (@scope is :until_spent and is_spent) or (@unless_used and facts.has(:work))
   }
 
-  is_lifted = (@lapses and is_spent) or (@unless_used and facts.has(:work))
-  facts.has(:cause(@cause)) and not is_lifted
+  is_in_scope = if is_spent { @scope.on_demurrage } else { @scope.on_laytime }
+  is_in_scope and facts.has(:cause(@cause)) and not (@unless_used and facts.has(:work))
 }
 
 // What a minute would count for if no exception applied.
@@ -83,7 +89,12 @@ spec fn lowest_of(base: Int, exceptions: [Exception], facts: [Fact], is_spent: B
 
   rule = exceptions.last() else return base
   others = lowest_of(base, exceptions[..exceptions.size - 1], facts, is_spent)
-  is_in_force = (not rule.lapses or not is_spent) and (not rule.unless_used or not facts.has(:work))
+  is_in_scope = match rule.scope {
+    :until_spent => not is_spent
+    :always => true
+  }
+
+  is_in_force = is_in_scope and (not rule.unless_used or not facts.has(:work))
   if is_in_force and facts.has(:cause(rule.cause)) { min(others, rule.share) } else { others }
 }
 
@@ -115,14 +126,16 @@ pub fn Rules.share(self, facts: [Fact], is_spent: Bool) -> Share {
 pub proof fn lapsed_exceptions_take_nothing_off(rules: Rules, facts: [Fact]) {
   require not facts.has(:waiting) and not facts.has(:completed)
   require every rule in rules.exceptions {
-    if facts.has(:cause(rule.cause)) { rule.lapses }
+    if facts.has(:cause(rule.cause)) { rule.scope is :until_spent }
   }
 
   claim rules.share(facts, true) == full
 }
 
 pub proof fn lasting_exceptions_still_apply(rules: Rules, facts: [Fact], rule: Exception) {
-  require rules.exceptions.has(rule) and not rule.lapses and facts.has(:cause(rule.cause))
+  require rules.exceptions.has(rule)
+    and rule.scope is not :until_spent
+    and facts.has(:cause(rule.cause))
   require not (rule.unless_used and facts.has(:work))
 
   claim rules.share(facts, true) <= rule.share

@@ -2,10 +2,10 @@ const half = full / 2
 
 const rules = Rules {
   exceptions: [
-    Exception { cause: "rain", share: 0, lapses: true },
-    Exception { cause: "crane", share: half, lapses: false },
-    Exception { cause: "swell", share: half, lapses: true },
-    Exception { cause: "weekend", share: 0, lapses: true, unless_used: true },
+    Exception { cause: "rain", share: 0, scope: :until_spent },
+    Exception { cause: "crane", share: half, scope: :always },
+    Exception { cause: "swell", share: half, scope: :until_spent },
+    Exception { cause: "weekend", share: 0, scope: :until_spent, unless_used: true },
   ],
   early_work: full * 3 / 4,
 }

@@ -49,7 +49,7 @@ fn suspect_sets(disputes: Disputes) -> List<List<Size>> {
     is_in_doubt = max(slice.span.start, spent_soonest) < min(slice.span.end, spent_latest)
     if is_in_doubt
         and disputes.rules.exceptions.any(
-          rule => rule.lapses and may_hold(slice, :cause(rule.cause))
+          rule => rule.scope is :until_spent and may_hold(slice, :cause(rule.cause))
         ) {
       reach = slice.span.end
     }
@@ -86,7 +86,7 @@ fn may_matter(rules: Rules, slice: Slice, fact: Fact, spent_latest: Minute) -> B
   if slice.owner.has(:completed) and slice.customer.has(:completed) { return false }
   live = rules.exceptions.filter(
     rule => may_hold(slice, :cause(rule.cause))
-      and not (rule.lapses and slice.span.start >= spent_latest)
+      and not (rule.scope is :until_spent and slice.span.start >= spent_latest)
   )
   match fact {
     :waiting | :completed => true

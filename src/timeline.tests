@@ -9,7 +9,7 @@ test "the timeline is cut wherever either account changes" {
 }
 
 test "a minute that's marked twice, in any order, is taken off once" {
-  rules = Rules { exceptions: [Exception { cause: "rain", share: full / 2, lapses: true }] }
+  rules = Rules { exceptions: [Exception { cause: "rain", share: full / 2, scope: :until_spent }] }
   marks = [
     mark(:completed, 100, latest),
     mark(:cause("rain"), 20, 50),
