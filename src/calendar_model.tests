@@ -2,7 +2,7 @@
 // of the clocks. The slow model of them uses none of the real calendar, time zones or clock.
 import time
 import ./disputes { Point }
-import ./model { Quarters, links_among, name_of, read_call }
+import ./model { Quarters, When, links_among, name_of, read_call }
 import ./port_call { PortCall }
 import ./timeline { Side }
 
@@ -88,7 +88,7 @@ pub type Kind = rain | work | crane | weekend | holiday
 pub type Hour = Int where 0 <= it < 120
 pub type Holiday = Int where 0 <= it < 12
 
-pub data Clause { quarters: Quarters, lapses: Bool, unless_used: Bool }
+pub data Clause { quarters: Quarters, when: When, unless_used: Bool }
 
 // The second rate leaves fractions of a cent to be rounded.
 pub table Rate | cents: Int {
@@ -168,7 +168,7 @@ pub fn Terms.text(self) -> Text {
   text.add("demurrage: {@demurrage().text()}\ndespatch: {@despatch.text()}\n")
   text.add("turn time: {@turn_time}h\nearly work: {@early_work}/4\n")
   for (cause, clause) in @exceptions() {
-    extent = if clause.lapses { "until spent" } else { "always" }
+    extent = clause.when.name.replace("_", " ")
     used = if clause.unless_used { ", unless used" } else { "" }
     text.add("exception: {cause}, {clause.quarters}/4, {extent}{used}\n")
   }
@@ -269,7 +269,9 @@ pub fn Call.diary(self, side: Side) -> List<Set<Text>> {
 }
 
 pub fn Clause.is_lifted(self, names: Set<Text>, is_spent: Bool) -> Bool {
-  (@lapses and is_spent) or (@unless_used and names.has("work"))
+  (@when is :until_spent and is_spent)
+    or (@when is :once_spent and not is_spent)
+    or (@unless_used and names.has("work"))
 }
 
 // The quarters that a minute adds to the clock.

@@ -99,7 +99,7 @@ fn Contract.set(edit self, term: Term, value: Str) {
 fn read_exception(value: Str) -> Exception {
   parts = value.split(',').map(part => lines.name(part))
   misread = invalid(
-    "expected 'CAUSE, SHARE, until spent' or 'CAUSE, SHARE, always', "
+    "expected 'CAUSE, SHARE, until spent', 'CAUSE, SHARE, once spent' or 'CAUSE, SHARE, always', "
       + "and then ', unless used' or nothing"
   )
   [cause, share, words, ..] = parts else fail misread

@@ -14,6 +14,7 @@ test "every term is read" {
       early work: 50%
       exception: Rain, 0%, until spent
       exception: ship's  crane, 2/3, always, unless used
+      exception: storm, 50%, Once  Spent, unless used
       """
   )
 
@@ -31,6 +32,7 @@ test "every term is read" {
     exceptions: [
       Exception { cause: "rain", share: 0, scope: :until_spent },
       Exception { cause: "ship's crane", share: full * 2 / 3, scope: :always, unless_used: true },
+      Exception { cause: "storm", share: full / 2, scope: :once_spent, unless_used: true },
     ],
   }
 }
@@ -51,6 +53,8 @@ test "a line that can't be understood is refused, with its number" {
     "zone: Atlantis",
     "exception: rain, 0%",
     "exception: rain, 0%, sometimes",
+    "exception: rain, 0%, once",
+    "exception: rain, 0%, until spent, once spent",
     "exception: rain, 0%, always, unless wet",
     "exception: rain, 0%, always, unless used, really",
     "exception: , 0%, always",

@@ -27,6 +27,7 @@ pub fn Fact.name(self) -> Str {
 // When an exception holds, and the words that a contract uses for that.
 pub table Scope | words: Str    | on_laytime: Bool | on_demurrage: Bool {
   until_spent   | "until spent" | true             | false
+  once_spent    | "once spent"  | false            | true
   always        | "always"      | true             | true
 }
 
@@ -45,11 +46,14 @@ pub data Rules {
 pub fn Exception.applies(self, facts: [Fact], is_spent: Bool) -> Bool {
   claim if not facts.has(:cause(@cause)) { not result }
   claim if @scope is :until_spent and is_spent { not result }
+  claim if @scope is :once_spent and not is_spent { not result }
   claim if @unless_used and facts.has(:work) { not result }
 
   // Nothing else lifts an exception.
   claim if facts.has(:cause(@cause)) and not result {
-    (@scope is :until_spent and is_spent) or (@unless_used and facts.has(:work))
+    (@scope is :until_spent and is_spent)
+      or (@scope is :once_spent and not is_spent)
+      or (@unless_used and facts.has(:work))
   }
 
   is_in_scope = if is_spent { @scope.on_demurrage } else { @scope.on_laytime }
@@ -91,6 +95,7 @@ spec fn lowest_of(base: Int, exceptions: [Exception], facts: [Fact], is_spent: B
   others = lowest_of(base, exceptions[..exceptions.size - 1], facts, is_spent)
   is_in_scope = match rule.scope {
     :until_spent => not is_spent
+    :once_spent => is_spent
     :always => true
   }
 

@@ -6,6 +6,7 @@ const rules = Rules {
     Exception { cause: "crane", share: half, scope: :always },
     Exception { cause: "swell", share: half, scope: :until_spent },
     Exception { cause: "weekend", share: 0, scope: :until_spent, unless_used: true },
+    Exception { cause: "storm", share: full / 4, scope: :once_spent },
   ],
   early_work: full * 3 / 4,
 }
@@ -23,6 +24,12 @@ test "the lowest of several exceptions wins" {
 test "only the lasting exception is left once the allowance is spent" {
   expect rules.share([:cause("rain")], true) == full
   expect rules.share([:cause("crane"), :cause("rain")], true) == half
+}
+
+test "an exception that says once spent takes nothing off until then" {
+  expect rules.share([:cause("storm")], false) == full
+  expect rules.share([:cause("storm"), :cause("crane")], false) == half
+  expect rules.share([:cause("storm"), :cause("crane")], true) == full / 4
 }
 
 test "work lifts only an exception that says unless used" {

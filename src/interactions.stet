@@ -34,9 +34,10 @@ pub fn find(disputes: Disputes, limit: Int = most_tried) -> List<Group> {
 }
 
 // Points can meet in three ways: they share a minute, or they move the end of the allowance across
-// an exception that lapses, or they decide whether the allowance is spent at all.
+// an exception that lapses or begins there, or they decide whether it's spent at all.
 fn suspect_sets(disputes: Disputes) -> List<List<Size>> {
-  // Every other settlement's clock stays between these two.
+  // Every other settlement spends the allowance between these two. Its time counted can be outside
+  // theirs by part of a minute, but only through a slice that's in doubt below.
   slowest = disputes.settle(point => side_that_counts_less(point))
   fastest = disputes.settle(point => side_that_counts_less(point).other())
   tariff = disputes.tariff
@@ -49,7 +50,7 @@ fn suspect_sets(disputes: Disputes) -> List<List<Size>> {
     is_in_doubt = max(slice.span.start, spent_soonest) < min(slice.span.end, spent_latest)
     if is_in_doubt
         and disputes.rules.exceptions.any(
-          rule => rule.scope is :until_spent and may_hold(slice, :cause(rule.cause))
+          rule => rule.scope is not :always and may_hold(slice, :cause(rule.cause))
         ) {
       reach = slice.span.end
     }

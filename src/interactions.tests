@@ -11,6 +11,7 @@ fn groups_for(allowance: Str, owner: [Str], customer: [Str]) -> List<List<Size>>
     exception: crane, 0%, always
     exception: strike, 0%, always
     exception: fog, 0%, always
+    exception: storm, 50%, once spent
     """
   find(Disputes(read_call(terms, day_of(owner), day_of(customer)))).map(group => group.points)
 }
@@ -36,6 +37,17 @@ test "three stoppages at once are flagged, though no pair shows it from the cust
 test "an early point decides whether later rain falls on demurrage" {
   customer = ["01:00 to 03:00 crane", "06:00 to 08:00 rain", "15:00 to 16:00 crane"]
   expect groups_for("5h", [], customer) == [[0, 1]]
+}
+
+test "an early point decides whether a later storm falls on demurrage" {
+  customer = ["01:00 to 03:00 crane", "06:00 to 08:00 storm", "15:00 to 16:00 storm"]
+  expect groups_for("5h", [], customer) == [[0, 1]]
+}
+
+test "two points can move the end of the allowance into an agreed storm only together" {
+  storm = "06:30 to 09:00 storm"
+  expect groups_for("5h", [storm], [storm, "01:00 to 02:00 crane", "03:00 to 04:00 crane"])
+    == [[0, 1]]
 }
 
 test "two points can move the end of the allowance past agreed rain only together" {

@@ -11,10 +11,11 @@ pub const horizon = 60
 pub type Time = Int where 0 <= it < 24
 pub type Kind = work | rain | crane | swell
 pub type Quarters = Int where 0 <= it <= 4
+pub type When = always | until_spent | once_spent
 
 pub data Event { kind: Kind, start: Time, extra: Time }
 pub data Story { notice: Time, lasted: Time, events: List<Event> }
-pub data Clause { kind: Kind, quarters: Quarters, lapses: Bool, unless_used: Bool }
+pub data Clause { kind: Kind, quarters: Quarters, when: When, unless_used: Bool }
 
 pub data Terms {
   allowance: Time,
@@ -41,7 +42,7 @@ fn Terms.text(self) -> Text {
   text.add("early work: {@early_work}/4\n")
   for cause in ["rain", "crane", "swell"] { text.add("exception: {cause}, 100%, always\n") }
   for clause in @exceptions() {
-    extent = if clause.lapses { "until spent" } else { "always" }
+    extent = clause.when.name.replace("_", " ")
     used = if clause.unless_used { ", unless used" } else { "" }
     text.add("exception: {clause.kind.name}, {clause.quarters}/4, {extent}{used}\n")
   }
@@ -102,7 +103,8 @@ pub fn Terms.quarters(self, diary: [Set<Text>]) -> List<Int> {
     if names.has("completed") { rate = 0 }
     for clause in @clauses {
       if clause.kind == :work or not names.has(clause.kind.name) { continue }
-      if clause.lapses and total >= @allowance * 4 { continue }
+      if clause.when is :until_spent and total >= @allowance * 4 { continue }
+      if clause.when is :once_spent and total < @allowance * 4 { continue }
       if clause.unless_used and names.has("work") { continue }
       rate = min(rate, clause.quarters)
     }

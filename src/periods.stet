@@ -11,7 +11,7 @@ pub data Counting {
   is_spent: Bool,
   is_early: Bool,        // This is work that's done before the clock starts.
   in_force: List<Text>,  // These causes have an exception that applies.
-  lifted: List<Text>,    // These have none, since it has lapsed or the time was used.
+  lifted: List<Text>,    // These have none, since it has lapsed or not begun, or work lifts it.
 }
 
 pub type Status = not_started | completed | counting(Counting)
