@@ -63,7 +63,9 @@ fn suspect_sets(disputes: Disputes) -> List<List<Size>> {
   var sets: List<List<Size>> = [[]]
   for index, point in disputes.points {
     slices = disputes.slices[point.first_slice..point.last_slice + 1]
-    if not slices.any(slice => may_matter(disputes.rules, slice, point.fact, spent_latest)) {
+    if not slices.any(
+      slice => may_matter(disputes.rules, slice, point.fact, spent_soonest, spent_latest)
+    ) {
       continue
     }
 
@@ -83,11 +85,18 @@ fn side_that_counts_less(point: Point) -> Side {
 fn may_hold(slice: Slice, fact: Fact) -> Bool { slice.owner.has(fact) or slice.customer.has(fact) }
 
 // Returns false only if the fact can't change this slice's rate, however the points are settled.
-fn may_matter(rules: Rules, slice: Slice, fact: Fact, spent_latest: Minute) -> Bool {
+fn may_matter(
+  rules: Rules,
+  slice: Slice,
+  fact: Fact,
+  spent_soonest: Minute,
+  spent_latest: Minute,
+) -> Bool {
   if slice.owner.has(:completed) and slice.customer.has(:completed) { return false }
   live = rules.exceptions.filter(
     rule => may_hold(slice, :cause(rule.cause))
-      and not (rule.scope is :until_spent and slice.span.start >= spent_latest)
+      and ((rule.scope.on_laytime and slice.span.start < spent_latest)
+        or (rule.scope.on_demurrage and slice.span.end > spent_soonest))
   )
   match fact {
     :waiting | :completed => true

@@ -56,6 +56,31 @@ test "two points can move the end of the allowance past agreed rain only togethe
     == [[0, 1]]
 }
 
+test "storms that are sure to fall on laytime don't make a set too large to try" {
+  var customer: List<Text> = ["15:30 to 16:30 crane", "17:00 to 18:00 crane"]
+  for hour in 0..=most_tried {
+    customer.push("{hour.zero_pad(2)}:30 to {(hour + 1).zero_pad(2)}:00 storm")
+  }
+
+  expect groups_for("19h", [], customer.map(event => event[..])) == [[15, 16]]
+}
+
+// Conceding the swell leaves half a minute of the allowance, which the next minute overshoots. The
+// crane decides whether the allowance is spent at all, though the fastest clock never passes it.
+test "points are flagged if only a slower clock can pass the allowance" {
+  terms = """
+    currency: X
+    allowance: 1h
+    demurrage: 1440 per day
+    exception: swell, 50%, always
+    exception: crane, 0%, always
+    exception: strike, 0%, once spent
+    """
+  owner = day_of(["01:00 to 20:00 strike"])
+  customer = day_of(["01:00 to 20:00 strike", "00:00 to 00:01 swell", "00:30 to 20:00 crane"])
+  expect find(Disputes(read_call(terms, owner, customer))).map(group => group.points) == [[0, 1]]
+}
+
 test "two points can't both wipe out the same demurrage" {
   expect groups_for("19h", [], ["01:00 to 02:00 crane", "03:00 to 04:00 crane"]) == [[0, 1]]
 }
