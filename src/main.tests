@@ -223,3 +223,150 @@ test "points that start together have one order, with or without a settlement" w
       == CommandResult { stdout: "Settlement\n==========\nNone.\n\n{starting_together}" }
   })
 }
+
+const storm_agreed: Str = embed "golden/storm_agreed.txt"
+const storm_disputed: Str = embed "golden/storm_disputed.txt"
+const storm_on_laytime: Str = embed "golden/storm_on_laytime.txt"
+const rain_and_nights: Str = embed "golden/rain_and_nights.txt"
+const strike_after_cargo: Str = embed "golden/strike_after_cargo.txt"
+const storm_split: Str = embed "golden/storm_split.txt"
+
+const storm_contract = """
+  currency: USD
+  allowance: 24h
+  demurrage: 24,000 per day
+  despatch: 12,000 per day
+  exception: storm, 50%, once spent
+  """
+
+fn with_call(terms: Str, owner: Str, customer: Str, scene: fn()) {
+  files: [(Str, [u8])] = [("contract", terms), ("owner", owner), ("customer", customer)]
+  scenarios.run(main, autostart: false, files: files, scene)
+}
+
+test "a storm counts in full on laytime, and as half on demurrage" with scenarios {
+  agreed = """
+    2027-03-01 08:00 notice
+    2027-03-02 04:00 to 14:00 storm
+    2027-03-03 08:00 completed
+    """
+  with_call(storm_contract, agreed, agreed, () => {
+    expect run_command("contract owner customer") == CommandResult { stdout: storm_agreed }
+  })
+}
+
+test "a disputed storm is worth something only on demurrage" with scenarios {
+  owner = """
+    2027-03-01 08:00 notice
+    2027-03-03 08:00 completed
+    """
+  customer = """
+    2027-03-01 08:00 notice
+    2027-03-01 10:00 to 13:00 storm
+    2027-03-02 18:00 to 22:00 storm # port closed
+    2027-03-03 08:00 completed
+    """
+  with_call(storm_contract, owner, customer, () => {
+    expect run_command("contract owner customer") == CommandResult { stdout: storm_disputed }
+  })
+}
+
+test "storms change nothing if the allowance is never spent" with scenarios {
+  owner = """
+    2027-03-01 08:00 notice
+    2027-03-01 10:00 to 16:00 storm
+    2027-03-02 02:00 completed
+    """
+  customer = """
+    2027-03-01 08:00 notice
+    2027-03-01 10:00 to 18:00 storm
+    2027-03-02 02:00 completed
+    """
+  with_call(storm_contract, owner, customer, () => {
+    expect run_command("contract owner customer") == CommandResult { stdout: storm_on_laytime }
+  })
+}
+
+test "once spent goes with another line, a weekly cause and unless used" with scenarios {
+  terms = """
+    currency: USD
+    allowance: 24h
+    demurrage: 24,000 per day
+    despatch: 12,000 per day
+    exception: rain, 0%, until spent
+    exception: rain, 2/3, Once Spent
+    exception: night, 50%, once spent, unless used
+    weekly: night, Mon-Sun 22:00 to 06:00
+    """
+  agreed = """
+    2027-03-01 08:00 notice
+    2027-03-01 10:00 to 12:00 rain
+    2027-03-02 13:00 to 16:00 rain
+    2027-03-02 20:00 to 2027-03-03 01:00 work
+    2027-03-03 08:00 completed
+    """
+  with_call(terms, agreed, agreed, () => {
+    expect run_command("contract owner customer") == CommandResult { stdout: rain_and_nights }
+  })
+}
+
+test "the minute in which the allowance runs out counts in full, despite a strike" with scenarios {
+  terms = """
+    currency: USD
+    allowance: 10,000 at 7,000 per day
+    demurrage: 24,000 per day
+    exception: strike, 0%, once spent
+    """
+  agreed = """
+    2027-03-01 08:00 notice
+    2027-03-02 12:00 to 2027-03-03 06:00 strike
+    2027-03-03 08:00 completed
+    """
+  with_call(terms, agreed, agreed, () => {
+    expect run_command("contract owner customer") == CommandResult { stdout: strike_after_cargo }
+  })
+}
+
+test "a storm on demurrage can be split" with scenarios {
+  owner = """
+    2027-03-01 08:00 notice
+    2027-03-02 12:00 to 14:00 storm
+    2027-03-03 08:00 completed
+    """
+  customer = """
+    2027-03-01 08:00 notice
+    2027-03-02 12:00 to 20:00 storm
+    2027-03-03 07:00 completed
+    """
+  with_call(storm_contract, owner, customer, () => {
+    write_file("deal", "split: storm\n")
+    expect run_command(settle_command) == CommandResult { stdout: storm_split }
+  })
+}
+
+test "other words for an exception's scope are refused, and once spent is offered" with scenarios {
+  agreed = "2027-03-01 08:00 notice\n2027-03-03 08:00 completed\n"
+  with_call(storm_contract.replace("once spent", "on demurrage"), agreed, agreed, () => {
+    expect run_command("contract owner customer") == CommandResult {
+      exit_code: 1,
+      stderr: "port-time: contract:5: expected 'CAUSE, SHARE, until spent', "
+        + "'CAUSE, SHARE, once spent' or 'CAUSE, SHARE, always', and then ', unless used' or nothing\n",
+    }
+  })
+}
+
+test "with an allowance of nothing, once spent applies from the start" with scenarios {
+  terms = """
+    currency: USD
+    allowance: 0h
+    demurrage: 24,000 per day
+    exception: holiday, 50%, once spent
+    holiday: 2027-03-01
+    """
+  agreed = "2027-03-01 08:00 notice\n2027-03-01 14:00 completed\n"
+  with_call(terms, agreed, agreed, () => {
+    printed = run_command("contract owner customer").stdout
+    expect printed.contains("2027-03-01 08:00 to 14:00  6h 00m  50% demurrage, holiday")
+    expect printed.contains("USD 3,000.00 demurrage")
+  })
+}
