@@ -146,6 +146,13 @@ pub proof fn lasting_exceptions_still_apply(rules: Rules, facts: [Fact], rule: E
   claim rules.share(facts, true) <= rule.share
 }
 
+// The rules are the same, apart from any exceptions that say `once spent`.
+pub spec fn same_on_laytime(a: Rules, b: Rules) -> Bool {
+  a.early_work == b.early_work
+    and (every rule in a.exceptions { rule.scope is :once_spent or b.exceptions.has(rule) })
+    and every rule in b.exceptions { rule.scope is :once_spent or a.exceptions.has(rule) }
+}
+
 pub spec fn same_facts(a: [Fact], b: [Fact]) -> Bool {
   every fact: Fact { a.has(fact) == b.has(fact) }
 }
@@ -168,6 +175,12 @@ pub proof fn only_the_set_of_facts_matters(rules: Rules, a: [Fact], b: [Fact]) {
   claim every is_spent: Bool {
     lowest_share(rules, a, is_spent) == lowest_share(rules, b, is_spent)
   }
+}
+
+pub proof fn once_spent_takes_nothing_off_laytime(a: Rules, b: Rules, facts: [Fact]) {
+  require same_on_laytime(a, b)
+
+  claim lowest_share(a, facts, false) == lowest_share(b, facts, false)
 }
 
 pub proof fn same_or_idle_facts_count_alike(rules: Rules, a: [Fact], b: [Fact]) {

@@ -218,3 +218,28 @@ pub proof fn identical_accounts_cost_the_same(
 
   identical_accounts_keep_the_same_time(a, a_side, b, b_side, latest)
 }
+
+// The contracts differ just in their `once spent` exceptions, and this side's account is the same.
+spec fn differ_only_once_spent(a: PortCall, b: PortCall, side: Side) -> Bool {
+  identical(a.contract, Contract { ..b.contract, rules: a.contract.rules })
+    and counting.same_on_laytime(a.contract.rules, b.contract.rules)
+    and every fact: Fact, minute: Int { a.says(side, fact, minute) == b.says(side, fact, minute) }
+}
+
+// Adding, changing or removing such exceptions never moves the minute at which the allowance is
+// spent, and never changes the charge if it's never spent.
+pub proof fn once_spent_leaves_laytime_alone(a: PortCall, b: PortCall, side: Side) {
+  require differ_only_once_spent(a, b, side)
+
+  claim if a.spent_at(side) returns one and b.spent_at(side) returns other { one == other }
+  claim if a.spent_at(side) returns spent
+      and spent == latest
+      and a.charge(side) returns one
+      and b.charge(side) returns other {
+    one == other
+  }
+
+  prove every end: Int { agree_until_spent(a, b, side, end) } by {
+    clocks_agree_until_spent(a, b, side, end)
+  }
+}

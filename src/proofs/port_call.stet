@@ -95,3 +95,24 @@ pub proof fn identical_accounts_keep_the_same_time(
     end,
   )
 }
+
+// The clocks show the same, unless both had spent the allowance a minute earlier.
+spec fn agree_until_spent(a: PortCall, b: PortCall, side: Side, end: Int) -> Bool {
+  allowance = a.contract.tariff.allowance.ticks
+  a.clock_at(side, end) == b.clock_at(side, end)
+    or (a.clock_at(side, end - 1) >= allowance and b.clock_at(side, end - 1) >= allowance)
+}
+
+proof fn clocks_agree_until_spent(a: PortCall, b: PortCall, side: Side, end: Int) {
+  require differ_only_once_spent(a, b, side)
+  decreases max(end - earliest, 0)
+
+  claim agree_until_spent(a, b, side, end)
+
+  if end > earliest {
+    clocks_agree_until_spent(a, b, side, end - 1)
+    spec facts = a.facts_at(side, end - 1)
+    counting.once_spent_takes_nothing_off_laytime(a.contract.rules, b.contract.rules, facts)
+    counting.same_or_idle_facts_count_alike(b.contract.rules, facts, b.facts_at(side, end - 1))
+  }
+}
