@@ -30,6 +30,11 @@ sed 's/^allowance: .*/allowance: 0.125 at 1,000,000,000 per day/' contract > by_
 "$PROGRAM" by_cargo owner customer > report
 expect_line 'USD 3,443,719,999,999,998.75 demurrage'
 
+# With a week allowed, the first Sunday counts in full, and the rest count as half.
+sed 's/^allowance: .*/allowance: 7d/; s/0%, always/50%, once spent/' contract > halved
+"$PROGRAM" halved owner customer > report
+expect_line 'USD 3,730,630,000,000,000.00 demurrage'
+
 # The customer alone records ten minutes of rain in each hour, for four times 28 days.
 cat > contract <<END
 currency: USD
@@ -55,3 +60,10 @@ printf 'owner concedes: 1-2000\nsplit: 2001-2687\n' > deal
 expect_line "Owner's charge:     USD 23,435.00 to the customer"
 expect_line 'The two charges are USD 10.00 apart.'
 expect_line 'point 2688'
+
+# If rain only halves demurrage, and 28 days are allowed, January's showers are worth nothing.
+sed 's/^allowance: .*/allowance: 28d/; s/0%, until spent/50%, once spent/' contract > halved
+"$PROGRAM" halved owner customer > report
+expect_line 'The two charges are USD 10,080.00 apart.'
+[ "$(grep -c 'USD 5.00 to the customer' report)" = 2016 ]
+[ "$(grep -c "DON'T ADD" report)" = 0 ]
