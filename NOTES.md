@@ -27,6 +27,7 @@ None.
 - An account may record a weekly cause or a holiday itself. That's a point only where the contract's calendar doesn't have it, whether during the call or outside it.
 - Between the clock's start and completion, time counts whether or not anyone works.
 - The minute in which the allowance runs out counts at its laytime rate. From the next minute, `until spent` exceptions lapse and `once spent` ones apply. With an allowance of nothing, that's so from the start.
+- So under `once spent`, a stoppage that slows the clock by part of a minute can raise the charge, by less than a minute's demurrage. A concession's value then goes to the side that concedes.
 - Turn time is elapsed time. It runs through weekends, holidays and rain.
 - If an account has several notices, the earliest counts. A side that calls a notice invalid leaves it out, and gives the time from which it accepts one.
 - Two notices that start the clock at the same minute aren't a point. The summary shows both.

@@ -50,6 +50,20 @@ test "every point is flagged in a set that's too large to try" {
   expect text.contains("They're too many to try every combination.")
 }
 
+// The swell leaves half a minute of the allowance, so the strike's first minute counts in full.
+test "conceding a stoppage can gain the owner part of a minute" {
+  contract = """
+    currency: EUR
+    allowance: 1h
+    demurrage: 1440 per day
+    exception: swell, 50%, always
+    exception: strike, 0%, once spent
+    """
+  owner = bare + "2027-03-01 01:00 to 23:00 strike\n"
+  text = write(read_call(contract, owner, owner + "2027-03-01 00:00 to 00:01 swell"))
+  expect text.contains("owner concedes:     EUR 0.50 to the owner, making it EUR 0.50 demurrage")
+}
+
 test "identical accounts have nothing in dispute" {
   expect with_stoppages("").ends_with(nothing_in_dispute)
 }
