@@ -23,14 +23,21 @@ A text file with one term on each line. `#` starts a comment. The first three te
 | `zone: Europe/Paris` | The port's time zone. Without it, the clocks never change. |
 | `turn time: 6h` | How long after the notice takes effect the clock starts. Without it, at once. |
 | `early work: 50%` | What work counts for before the clock starts. Without it, nothing. |
-| `exception: rain, 0%, until spent` | A cause that you name, what its time counts for (a percentage, or a fraction such as `2/3`), and whether that holds `until spent` or `always`. Add `, unless used` if work lifts it. |
+| `exception: rain, 0%, until spent` | A cause that you name, what its time counts for (a percentage, or a fraction such as `2/3`), and whether that holds `until spent`, `once spent` or `always`. Add `, unless used` if work lifts it. |
 | `weekly: weekend, Sat 12:00 to Mon 08:00` | A cause that recurs in both accounts. `Mon-Fri 22:00 to 06:00` works too. It needs its `exception:` line. |
 | `holiday: 2027-03-29` | A whole day with the cause `holiday`, in both accounts. It needs that `exception:` line. |
 | `office hours: Mon-Fri 08:00 to 17:00` | A notice that's given at another time, or on one of the contract's `holiday:` dates, takes effect when the office next opens. |
 
 Where exceptions overlap, the lowest rate applies. So a cause can have two lines, such as `0%, until spent` and `50%, always`, to count as nothing on laytime and as half on demurrage.
 
-Full laytime with half demurrage can't be written, since a minute never counts for less on demurrage than on laytime. `100%, until spent` with `50%, always` is accepted, but halves laytime too.
+For full laytime with half demurrage, write:
+
+    exception: storm, 50%, once spent
+
+That takes nothing off while any allowance is left, and applies from the first minute that begins with none. If the allowance is spent at 08:00, a storm from 04:00 to 14:00 is shown like this, and its six hours on demurrage add three to the time counted:
+
+    2027-03-02 04:00 to 08:00              4h 00m  100% laytime, despite storm  the same
+    2027-03-02 08:00 to 14:00              6h 00m  50% demurrage, storm         the same
 
 ## An account
 A text file with one event on each line, in any order, in the port's local time. A comment is quoted in the report, so it's a good place for the source.
@@ -84,7 +91,8 @@ The proofs start once the files have been read, and stop before the figures are 
 
 Proved:
 - **Time counted.** It's what you'd get by going through the account and the contract's calendar a minute at a time, and counting each minute once, at the lowest rate that applies to it.
-- **Exceptions.** One that lapses takes nothing off once the allowance is spent, and one that always applies still does. The allowance is spent from the first minute that begins with none left.
+- **Exceptions.** One that lapses takes nothing off once the allowance is spent, and one that always applies still does. One that says `once spent` takes nothing off until then, and applies from then on. The allowance is spent from the first minute that begins with none left.
+- **Half demurrage.** Adding, changing or removing `once spent` exceptions never moves the minute at which an account's allowance is spent, and never changes the charge of an account whose allowance is never spent.
 - **Charges.** A charge is the daily rate, pro rata, to the nearest cent. An allowance that's a cargo over a loading rate isn't rounded first. A customer who stays within the allowance never pays.
 - **Identical accounts.** Accounts that say the same of every minute have the same charge, whichever side gives them and whatever the other side says. Side by side, they have no disputed period and no point. The order of the events, their line numbers, their comments and any repeats make no difference.
 - **Periods.** They follow one another with no gap or overlap, and a side's periods add up to its time counted. Each has the rate at which that side's clock runs in every one of its minutes, and is agreed just if the two rates are equal.
