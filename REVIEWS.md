@@ -1,0 +1,21 @@
+# Reviews
+
+## 2027-01-09, at dd461d5 (after `once spent`)
+No bug was found.
+
+### What was tried
+All of it was on the built program.
+- About 90,000 random calls, each with and without a settlement, against a separate minute-by-minute model. They had all three kinds of exception, `unless used`, early work, turn time, weekly times, holidays, allowances by cargo and every way of settling. The charges, points, values and groups' figures all matched. So did the DON'T ADD flags, which were found by trying every settlement on calls of up to 9 points.
+- A nightly exception in each of 598 time zones, over 2000-2045 and 2990-2999, against Python's. They matched, apart from 13 names in Canada, Morocco, Western Sahara and Moldova, where Python had older zone data (2025b, against the program's 2026f). 1900-2000 ran in every zone without a crash.
+- About 50 odd lines in the three kinds of file: mixed case, no-break spaces, control characters, skipped and repeated hours, huge numbers, and lines cut short or given twice.
+- Pipes, a link, a folder, UTF-16, files in the wrong order, the report as an input, and a full disk.
+- Large calls. A year of hourly disputed showers took about a second, and an event that lasts from 1900 to 2999 worked.
+
+### For the owner to decide
+None of these breaks a rule, and NOTES.md or README.md gives the first three.
+1. **Under `once spent`, a customer can pay more for having a stoppage.** Take `allowance: 10h`, `demurrage: 24,000 per day`, `exception: crane, 50%, always` and `exception: storm, 0%, once spent`, with notice at 00:00, a storm from 08:00 and completion at 20:00. Nothing is due. Add `02:00 to 02:01 crane`, and it's USD 8.33 demurrage, with "If the owner concedes: USD 8.33 to the owner". It's always under a minute's demurrage, and follows from the ticket's rule for the minute in which the allowance runs out. Should the report explain it?
+2. **A second `--settle` silently replaces the first.** With `owner concedes: 1` in one file and `customer concedes: 3` in another, the examples' report settles only point 3, and exits with 0. Someone who keeps each round of a negotiation in its own file gets the wrong charge. Should it be refused?
+3. **A fifteenth point can flag fourteen that don't affect each other.** Take `allowance: 3d`, `rain, 0%, until spent` and `storm, 50%, once spent`, with an agreed storm from the 70th hour to the 100th. Fourteen separate ten-minute showers in the first two days get no flag, and fifteen all get "may depend". That errs on the safe side, but a half-demurrage clause is one more way to reach the limit.
+4. **A cargo with a point for its thousands is read as a decimal.** `allowance: 24.000 at 9,000 per day` allows 3.84 minutes, and raises the example owner's charge from USD 103,500 to USD 169,936. The summary's "Time allowed" is the only sign. `demurrage: 24.000 per day` is refused.
+5. **Contrived calls can be slow.** With a disputed shift and 13 disputed showers in it every day, under `unless used`, 30 days took 1 s, 90 days 8 s and a year 112 s. Fourteen disputed causes that each last 60 days, over an hourly log, took 47 s. Neither looks like a real call.
+6. **The time zones are built in.** If a country changes its clocks, calls there can be an hour out, with no warning, until the program is rebuilt with newer data.
