@@ -87,25 +87,26 @@ That prints [examples/settled.txt](examples/settled.txt), which begins:
 The usual report follows, for the accounts as settled. It lists just the open points, under their old numbers, and values and flags them afresh. So the rain that was worth USD 46,000 is now worth USD 2,000.
 
 ## What's proved, and what's tested
-The proofs start once the files have been read, and stop before the figures are put into words. They hold for any contract and events, in any run that doesn't panic.
+The proofs start once the files have been read, and stop before the figures are put into words. So reading your lines and printing the report are only tested. The proofs hold for any contract and events, in any run that doesn't crash.
 
 Proved:
 - **Time counted.** It's what you'd get by going through the account and the contract's calendar a minute at a time, and counting each minute once, at the lowest rate that applies to it.
-- **Exceptions.** One that lapses takes nothing off once the allowance is spent, and one that always applies still does. One that says `once spent` takes nothing off until then, and applies from then on. The allowance is spent from the first minute that begins with none left.
+- **Exceptions.** The allowance is spent from the first minute that begins with none left. An `until spent` exception applies only before that minute, a `once spent` one only from then on, and an `always` one throughout. Nothing else lifts an exception, except work if it says `unless used`.
 - **Half demurrage.** Adding, changing or removing `once spent` exceptions never moves the minute at which an account's allowance is spent, and never changes the charge of an account whose allowance is never spent.
 - **Charges.** A charge is the daily rate, pro rata, to the nearest cent. An allowance that's a cargo over a loading rate isn't rounded first. A customer who stays within the allowance never pays.
-- **Identical accounts.** Accounts that say the same of every minute have the same charge, whichever side gives them and whatever the other side says. Side by side, they have no disputed period and no point. The order of the events, their line numbers, their comments and any repeats make no difference.
+- **Identical accounts.** Accounts that say the same of every minute have the same charge, whichever side gives them and whatever the other side says. Side by side, they have no disputed period and no point. Reordering or repeating events makes no difference, though a second `completed` line is refused. That comments make no difference is only tested.
 - **Periods.** They follow one another with no gap or overlap, and a side's periods add up to its time counted. Each has the rate at which that side's clock runs in every one of its minutes, and is agreed just if the two rates are equal.
-- **Points.** Every difference between the accounts is in exactly one point. A point is an unbroken stretch of one difference, and has nothing else.
+- **Points.** Every difference about the clock's start, completion, work or a cause is in exactly one point. A point is an unbroken stretch of one difference, and has nothing else. Two notices that start the clock at the same minute aren't a difference, and nor is anything that the contract's calendar already gives both sides.
 - **Concessions.** The figure for a point or a group is the charge of that side's account, counted a minute at a time, with the other side's word taken on just those points. It's measured from that side's charge in the summary, and conceding every point arrives at the other side's.
 - **The calendar.** The summary, the periods and the points all count the same weekly times and holidays, wherever the call begins and ends. A notice takes effect in the first minute from then on that the office is open. Which days a weekly time or the office's hours fall on, and turning a day's local times into minutes, are only tested.
 - **Settlements.** In a settled point, both accounts have just what the concession or the split allows, and nothing else in them changes. What's left in dispute is just the open points. All of the above holds for the accounts as settled, so their charges are the clock's. Which line chooses which point is only tested.
 - **Offers.** A side that concedes one point or group, with nothing else settled, gets the figure that was offered for it, and the other side's charge doesn't move. With every point settled, there's one charge and no disputed period.
 
 Only tested:
-- Against separate slow models, on generated calls: which points affect each other, and every line of the report apart from its layout. So that's what shows that each value, flag and group is printed under the right point, that the right causes and source lines are named, and that no sum is printed. It also covers the order of points that start together, and a settlement's report, with its open points' numbers and its settled start and completion. These calls have weekly times, holidays, office hours and seven changes of the clocks.
-- On generated calls and by examples: reading the files, with any kind of line break, and time zones. Reading includes finding an account's earliest notice, and starting its clock once that takes effect and the turn time has run.
-- On generated calls: that reordering any file's lines changes nothing that's settled or charged.
-- By examples: refusing a line that can't be understood, the exit codes and the report's layout.
+- **The DON'T ADD flags,** and which points make up a group. They're compared with a separate slow model, on generated calls that have weekly times, holidays, office hours and seven changes of the clocks.
+- **What the report says,** with or without a settlement, in the same way. That covers the points' order and numbers, which point each value and flag is printed under, the causes and lines that are named, the start and completion that are shown, and that no sum is printed.
+- **Reading the files,** on generated calls and by examples. That covers comments, line breaks, time zones, finding an account's earliest notice, and starting its clock from that notice.
+- **The order of a file's lines.** On generated calls, it changes nothing that's settled or charged.
+- **Mistakes and layout.** Examples cover refusing a line that can't be understood, the exit codes and the report's layout.
 
-Checked at run time: overflow, indexes, that a split's time is inside its point, and that a weekly time starts no more than a day before its date does in UTC and ends within eight days of it, which the calendar's proof relies on.
+Checked on every run, which stops if a check fails: that no number overflows, that no index is out of range, that a split's time is inside its point, and that each weekly time lies between a day before its date and eight days after it, in UTC. The calendar's proof relies on that last check.
