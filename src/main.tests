@@ -370,3 +370,18 @@ test "with an allowance of nothing, once spent applies from the start" with scen
     expect printed.contains("USD 3,000.00 demurrage")
   })
 }
+
+test "an account with notices at different minutes is refused" with scenarios {
+  owner = example_owner + "2027-03-03 11:00 notice  # tendered again\n"
+  customer = example_customer + "2027-03-03 08:00 notice  # rejected\n"
+  reason = "this notice differs from the one on line 2: "
+    + "keep the one that this side relies on, and make the others comments\n"
+  with_call(example_contract, owner, customer, () => {
+    expect run_command("contract owner customer")
+      == CommandResult { exit_code: 1, stderr: "port-time: owner:9: {reason}" }
+
+    write_file("owner", example_owner)
+    expect run_command("contract owner customer")
+      == CommandResult { exit_code: 1, stderr: "port-time: customer:10: {reason}" }
+  })
+}
