@@ -57,3 +57,61 @@ test "a line that can't be understood is refused, with its number" {
   )
   expect read_with_rain(least + line) fails Invalid { line_number: 3, .. }
 }
+
+// There are few hours, so that lines often share one.
+type Hour = Int where 0 <= it < 4
+type Kind = notice | completed | work | rain
+
+fn line_at(kind: Kind, hour: Int) -> (Text, Event) {
+  at = "1970-01-01 0{hour}:00"
+  span = Span { start: hour * 60, end: hour * 60 + 30 }
+  match kind {
+    :notice => ("{at} notice", :notice(span.start))
+    :completed => ("{at} completed", :completed(span.start))
+    :work => ("{at} to 0{hour}:30 work", :lasting(Mark { fact: :work, span }))
+    :rain => ("{at} to 0{hour}:30 heavy rain", :lasting(Mark { fact: :cause("heavy rain"), span }))
+  }
+}
+
+test "an account has what each of its lines says, or else it's refused" (
+  notice: Hour,
+  more: List<(Kind, Hour)>,
+) {
+  var given = [line_at(:notice, notice)] + more.map(((kind, hour)) => line_at(kind, hour))
+  if not more.any(((kind, _)) => kind is :completed) { given.push(line_at(:completed, 4)) }
+  found = read_with_rain(given.map(line => line.0).join("\n")) catch e {
+    expect e.line_number is not none
+    return
+  }
+
+  for (_, event) in given {
+    match event {
+      :notice(at) => expect (found.notice, found.clock_start()) == (at, at + 60)
+      :completed(at) => expect found.completed() == at
+      :lasting(mark) => expect found.marks.has(mark)
+    }
+  }
+}
+
+test "notices have to share a minute, even if they'd start the clock together" (
+  first: Hour,
+  others: List<Hour>,
+) {
+  terms = contract.read("""
+    currency: USD
+    allowance: 1h
+    demurrage: 1 per day
+    office hours: Mon-Sun 08:00 to 17:00
+    """)
+  notices = ([first] + others).map(minute => "1970-01-01 00:0{minute} notice\n").join("")
+  text = "1970-01-02 00:00 completed\n{notices}"
+  if others.find_where(minute => minute != first) is some(index) {
+    expect read(terms, text) fails Invalid {
+      message: "this notice differs from the one on line 2: "
+        + "keep the one that this side relies on, and make the others comments",
+      line_number: index + 3,
+    }
+  } else {
+    expect read(terms, text).notice == first
+  }
+}
