@@ -15,6 +15,7 @@ None.
 9. With every point settled, there's one charge and no disputed period.
 10. Reordering any file's lines never changes what is settled or charged.
 11. A `once spent` exception never moves the minute at which an account's allowance is spent, and never changes the charge of an account whose allowance is never spent.
+12. No notice that's given is dropped without a word.
 
 ## Other rules
 - Each unbroken stretch for which just one account asserts something is one point. So if both ends of a shower are disputed, that's two points.
@@ -29,8 +30,9 @@ None.
 - The minute in which the allowance runs out counts at its laytime rate. From the next minute, `until spent` exceptions lapse and `once spent` ones apply. With an allowance of nothing, that's so from the start.
 - So under `once spent`, a stoppage that slows the clock by part of a minute can raise the charge, by less than a minute's demurrage. A concession's value then goes to the side that concedes.
 - Turn time is elapsed time. It runs through weekends, holidays and rain.
-- If an account has several notices, the earliest counts. A side that calls a notice invalid leaves it out, and gives the time from which it accepts one.
-- Two notices that start the clock at the same minute aren't a point. The summary shows both.
+- A side that calls a notice invalid leaves it out, and gives the time from which it accepts one.
+- If an account repeats its notice, the report quotes the first of those lines.
+- The two sides' notices aren't a point if they start the clock at the same minute. The summary shows both.
 - A difference is listed as a point even if no money turns on it.
 - An account is refused if it completes twice, completes before its notice, or has work after completion.
 - An allowance that's given as a cargo and a rate isn't rounded, though it's shown to a hundredth of a minute.

@@ -49,6 +49,8 @@ A text file with one event on each line, in any order, in the port's local time.
 
 An account needs a `notice` and a `completed`. Any other event is `work`, or a cause that the contract names. To record a cause that doesn't stop the clock, give it `100%`. In an hour that the clocks repeat, add the offset, as in `02:30+01:00`.
 
+Give the one notice that this side relies on, and make any others comments. An account with notices at different minutes is refused, even if they'd start the clock together, and the message names the first line that differs from one above it. A notice may be repeated at the same minute.
+
 ## Reading the report
 - A period is **agreed** if it adds the same to both clocks, and **disputed** if it doesn't. Agreed facts can give a disputed period, when just one side's allowance is spent.
 - Events of one kind are paired where they overlap. Each part that only one account has is a **point**, shown with the lines behind it, and with what each side's charge becomes if it concedes that point alone.
@@ -105,7 +107,7 @@ Proved:
 Only tested:
 - **The DON'T ADD flags,** and which points make up a group. They're compared with a separate slow model, on generated calls that have weekly times, holidays, office hours and seven changes of the clocks.
 - **What the report says,** with or without a settlement, in the same way. That covers the points' order and numbers, which point each value and flag is printed under, the causes and lines that are named, the start and completion that are shown, and that no sum is printed.
-- **Reading the files,** on generated calls and by examples. That covers comments, line breaks, time zones, finding an account's earliest notice, and starting its clock from that notice.
+- **Reading the files,** on generated calls and by examples. That covers comments, line breaks, time zones, that no line of an account is dropped, refusing notices at different minutes, and starting the clock from the notice.
 - **The order of a file's lines.** On generated calls, it changes nothing that's settled or charged.
 - **Mistakes and layout.** Examples cover refusing a line that can't be understood, the exit codes and the report's layout.
 

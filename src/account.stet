@@ -73,8 +73,14 @@ pub fn read(terms: Contract, text: Str) -> Account {
     :lasting(mark) => entries.push(Entry { mark, line })
   })
 
-  // A notice that's given again doesn't put off the first.
-  (notice, notice_line) = notices.min_by(given => given.0) else fail invalid("there's no notice")
+  (notice, notice_line) = notices.first() else fail invalid("there's no notice")
+  if notices.first_where(given => given.0 != notice) is some((_, other)) {
+    fail other.invalid(
+      "this notice differs from the one on line {notice_line.number}: "
+        + "keep the one that this side relies on, and make the others comments"
+    )
+  }
+
   (completed, completed_line) = completions.first() else fail invalid("there's no 'completed' line")
   if completions.get(1) is some((_, again)) { fail again.invalid("loading is completed twice") }
   if completed < notice {

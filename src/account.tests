@@ -13,14 +13,13 @@ fn read_with_rain(text: Str) -> Account {
 
 const least = "1970-01-01 08:00 notice\n1970-01-03 00:00 completed\n"
 
-test "events may come in any order, and the earliest notice starts the clock" {
-  found = read_with_rain(
-    least + """
-      1970-01-01 10:00 to 1970-01-02 01:00  Work
-      1970-01-01 09:00 to 24:00  heavy  rain  # deck log
-      1970-01-01 02:00 notice
-      """
-  )
+test "events may come in any order, and the notice starts the clock" {
+  found = read_with_rain("""
+    1970-01-03 00:00 completed
+    1970-01-01 10:00 to 1970-01-02 01:00  Work
+    1970-01-01 09:00 to 24:00  heavy  rain  # deck log
+    1970-01-01 02:00 notice
+    """)
 
   expect found.notice == 120
   expect (found.clock_start(), found.completed()) == (180, 2880)

@@ -385,3 +385,15 @@ test "an account with notices at different minutes is refused" with scenarios {
       == CommandResult { exit_code: 1, stderr: "port-time: customer:10: {reason}" }
   })
 }
+
+const notice_repeated: Str = embed "golden/notice_repeated.txt"
+
+test "a notice may be repeated at the same minute, and others kept as comments" with scenarios {
+  terms = example_contract.replace("24,000 at", "24,000.500 at")
+  owner = example_owner
+    + "2027-03-03 08:00 notice  # and by hand\n# 2027-03-03 11:00 notice, tendered again\n"
+  customer = example_customer + "# 2027-03-03 08:00 notice, rejected\n"
+  with_call(terms, owner, customer, () => {
+    expect run_command("contract owner customer") == CommandResult { stdout: notice_repeated }
+  })
+}
