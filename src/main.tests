@@ -397,3 +397,22 @@ test "a notice may be repeated at the same minute, and others kept as comments" 
     expect run_command("contract owner customer") == CommandResult { stdout: notice_repeated }
   })
 }
+
+test "a second --settle is a wrong command line, however it's written" with scenarios {
+  first = each("--settle first", "--settle=first")
+  second = each("--settle second", "--settle=second", "--settle first", "--settle missing")
+  command = each(
+    "contract owner customer {first} {second}",
+    "{first} contract {second} owner customer",
+    "{first} contract owner customer {second} --settle deal",
+  )
+  with_example(() => {
+    write_file("first", "owner concedes: 1\n")
+    write_file("second", "customer concedes: 3\n")
+    expect run_command(command) == CommandResult {
+      exit_code: 2,
+      stderr: "port-time: --settle is given more than once: put the whole settlement in one file "
+        + "(see --help)\n",
+    }
+  })
+}
