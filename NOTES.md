@@ -15,7 +15,7 @@ None.
 9. With every point settled, there's one charge and no disputed period.
 10. Reordering any file's lines never changes what is settled or charged.
 11. A `once spent` exception never moves the minute at which an account's allowance is spent, and never changes the charge of an account whose allowance is never spent.
-12. No notice that's given is dropped without a word.
+12. No notice and no settlement that's given is dropped without a word.
 
 ## Other rules
 - Each unbroken stretch for which just one account asserts something is one point. So if both ends of a shower are disputed, that's two points.
@@ -50,4 +50,3 @@ None.
 - Office hours and turn time don't move a settled start. It may come before that side's own notice, or after its completion.
 - A settled completion may come before that side's notice or the end of its work. Nothing counts after it, and nothing is refused.
 - "Notice given", the quoted lines and the span of the periods are those of the accounts as given. Values, flags and groups are worked out among the open points alone.
-- Just one settlement is read. If `--settle` is given twice, it's the last.

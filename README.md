@@ -7,7 +7,7 @@
 
 That prints [examples/report.txt](examples/report.txt). There, two hours of disputed rain cost the owner USD 46,000 to concede, since they push the end of the allowance past a weekend. The disputed notice does the same, so the two are flagged, and priced again as a group.
 
-Add `--settle FILE` to [price a settlement](#a-settlement).
+Add `--settle FILE` to [price a settlement](#a-settlement). Put the whole settlement in one file, since a second `--settle` is a wrong command line, even if it names the same file.
 
 It exits with 0 after a report, 1 for a mistake in a file, 2 for a wrong command line or a file that can't be read, and 3 if the report couldn't be written.
 

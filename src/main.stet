@@ -58,7 +58,12 @@ fn run(options: Options) {
 }
 
 fn main() -> u8 {
-  options = cli.read<Options>("port-time") catch e { return cli.report(e) }
+  options = cli.read<Options>("port-time", reject_repeats: true) catch e {
+    if e.reason is not :repeated { return cli.report(e) }
+    advice: LogLine = "--settle is given more than once: put the whole settlement in one file"
+    return cli.report(cli.invalid("port-time", advice))
+  }
+
   run(options) catch e {
     return io.report(e.exit_code, "port-time: {system.unquoted_line(e.message)}")
   }
