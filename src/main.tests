@@ -416,3 +416,15 @@ test "a second --settle is a wrong command line, however it's written" with scen
     }
   })
 }
+
+test "a cargo or a loading rate with a point for its thousands is refused" with scenarios {
+  (allowance, figure) = each(("24.000 at 9,000", "24.000"), ("24,000 at 9.000", "9.000"))
+  terms = example_contract.replace("24,000 at 9,000", allowance)
+  with_call(terms, example_owner, example_customer, () => {
+    expect run_command("contract owner customer") == CommandResult {
+      exit_code: 1,
+      stderr: "port-time: contract:4: '{figure}' could be read two ways: thousands take a comma, "
+        + "and for three decimal places, give both figures in a smaller unit, such as kilograms\n",
+    }
+  })
+}
