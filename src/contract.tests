@@ -123,3 +123,18 @@ test "an exception doesn't lapse while a sliver of the allowance is left" {
   )
   expect call.charge(:owner) == 1000
 }
+
+type Thousands = Int where 1000 <= it <= 2_000_000
+
+test "no term takes a point for its thousands" (number: Thousands) {
+  figure = number.with_commas().replace(",", ".")
+  line = each(
+    "allowance: {figure} at 9,000 per day",
+    "allowance: 24,000 at {figure} per day",
+    "allowance: {figure}m",
+    "demurrage: {figure} per day",
+    "despatch: {figure} per day",
+    "turn time: {figure}m",
+  )
+  expect read(line) fails Invalid { line_number: 1, .. }
+}

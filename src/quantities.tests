@@ -20,6 +20,21 @@ test "an amount that could be misread is refused" {
   expect read_daily_rate("24000") fails Invalid { .. }
 }
 
+type Kilos = Int where 1 <= it <= 2_000_000
+
+test "a cargo or a rate is read exactly, unless it's also a way to write thousands" (kilos: Kilos) {
+  whole = kilos / 1000
+  in_full = "{each("{whole}", whole.with_commas(), "0{whole}")}.{(kilos % 1000).zero_pad(3)}"
+  figure = each(in_full, in_full.without_trailing_zeros())
+  (text, cargo, rate) =
+    each(("{figure} at 9,000 per day", kilos, 9_000_000), ("24 at {figure} per day", 24_000, kilos))
+  if figure == kilos.with_commas().replace(",", ".") {
+    expect read_allowance(text) fails Invalid { .. }
+  } else {
+    expect read_allowance(text) == Allowance.for_cargo(cargo, rate)
+  }
+}
+
 test "a malformed allowance is refused" {
   text = each("", "72", "1.5h", "30m 2h", "2h 2h", "-2h", "36526d", "5 at 0 per day", "5 at 5")
   expect read_allowance(text) fails Invalid { .. }
