@@ -28,6 +28,8 @@ A text file with one term on each line. `#` starts a comment. The first three te
 | `holiday: 2027-03-29` | A whole day with the cause `holiday`, in both accounts. It needs that `exception:` line. |
 | `office hours: Mon-Fri 08:00 to 17:00` | A notice that's given at another time, or on one of the contract's `holiday:` dates, takes effect when the office next opens. |
 
+Thousands take a comma. So a cargo or a loading rate such as `24.000`, which could be read either way, is refused. That's any figure with one to three digits, the first not 0, then a point and exactly three digits. `0.125`, `24.5`, `1234.567` and `24,000.500` are all decimals. For 950.255 tonnes, give both figures in kilograms, as in `950,255 at 9,000,000 per day`.
+
 Where exceptions overlap, the lowest rate applies. So a cause can have two lines, such as `0%, until spent` and `50%, always`, to count as nothing on laytime and as half on demurrage.
 
 For full laytime with half demurrage, write:
@@ -107,7 +109,7 @@ Proved:
 Only tested:
 - **The DON'T ADD flags,** and which points make up a group. They're compared with a separate slow model, on generated calls that have weekly times, holidays, office hours and seven changes of the clocks.
 - **What the report says,** with or without a settlement, in the same way. That covers the points' order and numbers, which point each value and flag is printed under, the causes and lines that are named, the start and completion that are shown, and that no sum is printed.
-- **Reading the files,** on generated calls and by examples. That covers comments, line breaks, time zones, that no line of an account is dropped, refusing notices at different minutes, and starting the clock from the notice.
+- **Reading the files,** on generated calls and by examples. That covers comments, line breaks, figures that could be read two ways, time zones, that no line of an account is dropped, refusing notices at different minutes, and starting the clock from the notice.
 - **The order of a file's lines.** On generated calls, it changes nothing that's settled or charged.
 - **Mistakes and layout.** Examples cover refusing a line that can't be understood, the exit codes and the report's layout.
 

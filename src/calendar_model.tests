@@ -158,7 +158,14 @@ fn tonnes(kilos: Int) -> Text {
 
 fn Terms.allowance_text(self) -> Text {
   cargo = @cargo else return "{@minutes_allowed()}m"
-  "{tonnes(@kilos(cargo))} at {tonnes(cargo.loading.kilos_per_day)} per day"
+  (kilos, per_day) = (@kilos(cargo), cargo.loading.kilos_per_day)
+
+  // From 1.000 to 999.999 tonnes is refused, so then both figures are in kilograms.
+  if [kilos, per_day].any(figure => 1000 <= figure < 1_000_000) {
+    return "{kilos.with_commas()} at {per_day.with_commas()} per day"
+  }
+
+  "{tonnes(kilos)} at {tonnes(per_day)} per day"
 }
 
 fn Rate.text(self) -> Text { "{@cents / 100}.{(@cents % 100).zero_pad(2)} per day" }

@@ -54,14 +54,27 @@ pub fn read_length(text: Str) -> Length {
   Length(total)
 }
 
+// Much of the world writes 24,000 as 24.000, so a figure of that shape is refused.
+fn read_tonnes(text: Str) -> Tonnes? {
+  tonnes = try read_decimal<Tonnes>(text)
+  (whole, places) = text.cut('.')
+  if whole.size <= 3 and not whole.starts_with("0") and places?.size == 3 {
+    fail invalid(
+      "'{text}' could be read two ways: thousands take a comma, "
+        + "and for three decimal places, give both figures in a smaller unit, such as kilograms"
+    )
+  }
+
+  tonnes
+}
+
 // Reads a length of time, or a cargo and its loading rate, as in "30,000 at 8,000 per day".
 pub fn read_allowance(text: Str) -> Allowance {
   (cargo_text, some(rate_text)) = text.cut_text(" at ")
     else return Allowance { ticks: read_length(text) * full }
   misread = invalid("'{text}' isn't a cargo and a rate, such as 30,000 at 8,000 per day")
-  cargo = read_decimal<Tonnes>(cargo_text) else fail misread
-  rate =
-    read_decimal<Tonnes>(rate_text.strip_suffix(" per day") else fail misread) else fail misread
+  cargo = read_tonnes(cargo_text) else fail misread
+  rate = read_tonnes(rate_text.strip_suffix(" per day") else fail misread) else fail misread
   loading_rate = LoadingRate.of(rate.units)
     else fail invalid("the loading rate can't be 0, or over 1,000,000,000")
 

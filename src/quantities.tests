@@ -5,6 +5,12 @@ expect read_daily_rate("24000 per day") == 24_000
 expect read_length("2d 4h 30m") == 52 * 60 + 30
 expect read_allowance("72h") == Allowance { ticks: 72 * 60 * full }
 expect read_allowance("30,000.000 at 8,000 per day").overrun(90 * 60 * full) == 0
+expect read_allowance("0.125 at 24.5 per day") == Allowance.for_cargo(125, 24_500)
+
+expect read_allowance("1234.567 at 24,000.500 per day")
+  == Allowance.for_cargo(1_234_567, 24_000_500)
+
+expect read_allowance("950.255 at 9,000 per day") fails Invalid { .. }
 expect read_share("50%") == full / 2
 expect show_share(read_share("4/6")) == "2/3"
 expect show_share(read_share("3/4")) == "75%"
