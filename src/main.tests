@@ -428,3 +428,44 @@ test "a cargo or a loading rate with a point for its thousands is refused" with 
     }
   })
 }
+
+const misspelled_cause: Str = embed "golden/misspelled_cause.txt"
+const idle_exceptions: Str = embed "golden/idle_exceptions.txt"
+
+test "a misspelled cause in the contract is listed as having no event" with scenarios {
+  terms = example_contract + "exception: rian, 50%, once spent\n"
+  with_call(terms, example_owner, example_customer, () => {
+    expect run_command("contract owner customer") == CommandResult { stdout: misspelled_cause }
+  })
+}
+
+test "exceptions with no event go by the calendar and the accounts as given" with scenarios {
+  terms = """
+    currency: USD
+    zone: UTC
+    allowance: 24h
+    demurrage: 24,000 per day
+    exception: Strike, 0%, until spent
+    exception: rain, 0%, until spent
+    exception: holiday, 0%, until spent
+    exception: weekend, 0%, until spent
+    exception: fog, 0%, until spent
+    exception: bunkering, 100%, always
+    exception: strike, 50%, once spent
+    weekly: weekend, Sat 12:00 to Mon 08:00
+    """
+  owner = """
+    2027-03-01 08:00 notice
+    2027-02-27 04:00 to 06:00 fog
+    2027-03-02 14:00 completed
+    """
+  customer = """
+    2027-03-01 08:00 notice
+    2027-03-01 10:00 to 12:00 rain
+    2027-03-02 14:00 completed
+    """
+  with_call(terms, owner, customer, () => {
+    write_file("deal", "customer concedes: the rest\n")
+    expect run_command(settle_command) == CommandResult { stdout: idle_exceptions }
+  })
+}
