@@ -333,6 +333,14 @@ pub fn Terms.cents(self, diary: [Set<Text>]) -> Int {
   exact.sign() * ((exact.abs() + per_day / 2) / per_day)
 }
 
+// The exceptions whose cause is on no line of either account, and not in the contract's calendar.
+pub fn Call.causes_without_event(self) -> List<Text> {
+  var named = Set.of((@entries(:owner) + @entries(:customer)).map(entry => entry.name))
+  if not @terms.weekends().is_empty() { named.add("weekend") }
+  if not @terms.holidays.is_empty() { named.add("holiday") }
+  @terms.exceptions().map(((cause, _)) => cause).filter(cause => not named.has(cause))
+}
+
 // From the first notice or work to the last completion, in hours.
 pub fn Call.extent(self) -> (Int, Int) {
   var start = min(@notice(:owner), @notice(:customer))

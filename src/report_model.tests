@@ -12,6 +12,7 @@ pub fn without_layout(report: Str) -> List<Text> {
 
 pub fn expected_report(standing: Standing, groups: [Group]) -> List<Text> {
   summary(standing)
+    + without_event(standing.call)
     + periods(standing)
     + point_list(standing, groups)
     + group_list(standing, groups)
@@ -127,6 +128,11 @@ fn summary(standing: Standing) -> List<Text> {
       "The two charges are {money(gap)} apart."
     },
   ]
+}
+
+fn without_event(given: Call) -> List<Text> {
+  causes = given.causes_without_event()
+  if causes.is_empty() { [] } else { ["Exceptions with no event: {causes.join(", ")}"] }
 }
 
 // How one side counts a minute. `is_spent` is none if its clock isn't running.
