@@ -16,6 +16,7 @@ None.
 10. Reordering any file's lines never changes what is settled or charged.
 11. A `once spent` exception never moves the minute at which an account's allowance is spent, and never changes the charge of an account whose allowance is never spent.
 12. No notice and no settlement that's given is dropped without a word.
+13. A cause is listed as having no event just when it has an exception, and neither account as given nor the contract's calendar has it.
 
 ## Other rules
 - Each unbroken stretch for which just one account asserts something is one point. So if both ends of a shower are disputed, that's two points.

@@ -54,6 +54,7 @@ An account needs a `notice` and a `completed`. Any other event is `work`, or a c
 Give the one notice that this side relies on, and make any others comments. An account with notices at different minutes is refused, even if they'd start the clock together, and the message names the first line that differs from one above it. A notice may be repeated at the same minute.
 
 ## Reading the report
+- A line under the two charges, such as **`Exceptions with no event: rian, strike`**, lists each cause on an `exception:` line that neither account records at any time, even outside the call. That may be right, or the cause may be misspelled, so that its clause does nothing. A cause with a `weekly:` line isn't listed, and nor is `holiday` if the contract has a `holiday:` date. Each is given once, in lower case and in the contract's order, whatever its share. With none, there's no line, and a settlement never changes it.
 - A period is **agreed** if it adds the same to both clocks, and **disputed** if it doesn't. Agreed facts can give a disputed period, when just one side's allowance is spent.
 - Events of one kind are paired where they overlap. Each part that only one account has is a **point**, shown with the lines behind it, and with what each side's charge becomes if it concedes that point alone.
 - A point is flagged **DON'T ADD** if its value depends on another, under any way of settling the rest. Each such group is priced by running the clock again. Values are never totalled.
@@ -103,6 +104,7 @@ Proved:
 - **Points.** Every difference about the clock's start, completion, work or a cause is in exactly one point. A point is an unbroken stretch of one difference, and has nothing else. Two notices that start the clock at the same minute aren't a difference, and nor is anything that the contract's calendar already gives both sides.
 - **Concessions.** The figure for a point or a group is the charge of that side's account, counted a minute at a time, with the other side's word taken on just those points. It's measured from that side's charge in the summary, and conceding every point arrives at the other side's.
 - **The calendar.** The summary, the periods and the points all count the same weekly times and holidays, wherever the call begins and ends. A notice takes effect in the first minute from then on that the office is open. Which days a weekly time or the office's hours fall on, and turning a day's local times into minutes, are only tested.
+- **Exceptions with no event.** A cause is found to have no event just if it has an exception, no event in either account, and no `weekly:` line or `holiday:` date. So neither clock ever meets it. The list's order, that it has no repeats, and that it goes by the accounts as given are only tested.
 - **Settlements.** In a settled point, both accounts have just what the concession or the split allows, and nothing else in them changes. What's left in dispute is just the open points. All of the above holds for the accounts as settled, so their charges are the clock's. Which line chooses which point is only tested.
 - **Offers.** A side that concedes one point or group, with nothing else settled, gets the figure that was offered for it, and the other side's charge doesn't move. With every point settled, there's one charge and no disputed period.
 

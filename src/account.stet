@@ -177,6 +177,8 @@ pub fn Account.amended(self, withdrawn: [Mark], allowed: [Mark], extent: Span) -
   Account { notice: @notice, marks, extent, entries: @entries }
 }
 
+pub fn Account.records(self, fact: Fact) -> Bool { @marks.any(mark => mark.fact == fact) }
+
 fn Account.spans_of(self, fact: Fact) -> List<Span> {
   @marks.filter(mark => mark.fact == fact).map(mark => mark.span)
 }

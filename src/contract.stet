@@ -119,6 +119,15 @@ pub fn Contract.recurs(self, fact: Fact) -> Bool {
   @weekly.any(((cause, _)) => fact == :cause(cause))
 }
 
+// Whether a `weekly:` line or a `holiday:` date has this cause.
+pub fn Contract.schedules(self, cause: Str) -> Bool {
+  claim every minute: Int {
+    if @fixes(:cause(cause), minute) { result }
+  }
+
+  @recurs(:cause(cause)) or (cause == holiday_cause and not @holidays.is_empty())
+}
+
 pub spec fn Contract.takes_notices(self, minute: Int) -> Bool {
   @office_hours.size == 0 or calendar.is_open(@zone, @office_hours, @holidays, minute)
 }

@@ -46,6 +46,28 @@ pub fn PortCall.shares(self, fact: Fact, minute: Minute) -> Bool {
     or @contract.marks(then.span).any(mark => mark.overlaps(then))
 }
 
+// The causes of exceptions that nothing brings into play, each once and in the contract's order.
+pub fn PortCall.causes_without_event(self) -> List<Text> {
+  claim every cause: Text {
+    result.has(cause)
+      == ((any rule in @contract.rules.exceptions { rule.cause == cause })
+        and not (any entry in @contract.weekly { entry.0 == cause })
+        and not (cause == "holiday" and @contract.holidays.size > 0)
+        and not any mark in @owner.marks + @customer.marks { mark.fact == :cause(cause) })
+  }
+
+  // Nothing that either clock ever meets is listed.
+  claim every cause in result {
+    every side: Side, minute: Int { not @facts_at(side, minute).has(:cause(cause)) }
+  }
+
+  causes = Set.of(@contract.rules.exceptions.map(rule => rule.cause)).keys()
+  causes.filter(cause => {
+    fact = Fact.cause(cause)
+    not (@contract.schedules(cause) or @owner.records(fact) or @customer.records(fact))
+  })
+}
+
 // What one side's clock shows as this minute begins. Every figure in the report is claimed in terms
 // of this, which has no slices and no span to lay the calendar over.
 pub spec fn PortCall.clock_at(self, side: Side, end: Int) -> Int {

@@ -13,7 +13,7 @@ import ./timeline { Side }
 
 pub fn write(call: PortCall, most_tried: Int = interactions.most_tried) -> Text {
   found = Disputes(call)
-  reconcile(call, found, List.filled_by(found.points.size, index => index + 1), most_tried)
+  reconcile(call, call, found, List.filled_by(found.points.size, index => index + 1), most_tried)
 }
 
 pub fn write_settled(
@@ -22,18 +22,25 @@ pub fn write_settled(
   most_tried: Int = interactions.most_tried,
 ) -> Text {
   numbers = settled.open.map(index => index + 1)
-  usual = reconcile(settled.call, Disputes(settled.call), numbers, most_tried)
+  usual = reconcile(given, settled.call, Disputes(settled.call), numbers, most_tried)
   "{section("Settlement", ruling_list(given, settled))}\n{usual}"
 }
 
-// `numbers` has the number that the reader knows each point by.
-fn reconcile(call: PortCall, found: Disputes, numbers: [Int], most_tried: Int) -> Text {
+// `given` is the call before any settlement, and `numbers` has the number that the reader knows
+// each point by.
+fn reconcile(
+  given: PortCall,
+  call: PortCall,
+  found: Disputes,
+  numbers: [Int],
+  most_tried: Int,
+) -> Text {
   all_periods = periods.divide(call)
   agreed = all_periods.filter(period => period.is_agreed())
   disputed = all_periods.filter(period => not period.is_agreed())
   groups = interactions.find(found, most_tried)
   var sections: List<Text> = [
-    summary(call),
+    summary(call) + without_event(given),
     section("Agreed periods", agreed_table(call, agreed)),
     section("Disputed periods", disputed_table(call, disputed, found.points, numbers)),
     section("Points in dispute", point_list(call, found, numbers, groups)),
@@ -104,6 +111,12 @@ fn summary(call: PortCall) -> Text {
   gap = (call.charge(:owner) - call.charge(:customer)).abs()
   verdict = if gap == 0 { "the same" } else { "{amount(call, gap)} apart" }
   section("The two accounts", "{unicode.format_table(rows, [])}\nThe two charges are {verdict}.\n")
+}
+
+fn without_event(given: PortCall) -> Text {
+  causes = given.causes_without_event()
+  if causes.is_empty() { return "" }
+  "Exceptions with no event: {printf.replace_control_chars(causes.join(", "))}\n"
 }
 
 fn show_spent(call: PortCall, side: Side) -> Text {

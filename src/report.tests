@@ -72,6 +72,11 @@ test "a quoted line can't send control characters to the terminal" {
   expect not with_stoppages("2027-03-01 02:00 to 03:00 crane # \u{1b}[2J").contains("\u{1b}")
 }
 
+test "a cause that has no event can't send control characters to the terminal" {
+  text = write(read_call(terms + "\nexception: a\u{1b}[2J, 0%, always", bare, bare))
+  expect text.contains("no event: crane, strike, a") and not text.contains("\u{1b}")
+}
+
 type Cause = rain | fog | strike | holiday
 type Source = owner | customer | weekly | holiday_date
 
@@ -241,10 +246,15 @@ fn shuffled(text: Str, edit rng: random.Rng) -> Text {
   lines.join("\n")
 }
 
-// The settlement and the summary, without the numbers of the lines.
+// The settlement and the summary, without the numbers of the lines or the order of the exceptions.
 fn settled_and_charged(report: Str) -> List<Text> {
-  without_layout(report.cut_text("Agreed periods").0)
-    .map(line => if line.starts_with("Line ") { Text(line.cut(':').1 else line) } else { line })
+  without_layout(report.cut_text("Agreed periods").0).map(line => {
+    if line.strip_prefix("Exceptions with no event: ") is some(causes) {
+      return causes.split_text(", ").map(cause => Text(cause)).sorted().join(", ")
+    }
+
+    if line.starts_with("Line ") { Text(line.cut(':').1 else line) } else { line }
+  })
 }
 
 test "reordering any file's lines changes nothing that's settled or charged" (

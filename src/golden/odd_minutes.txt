@@ -27,6 +27,7 @@ Balance            21h 24m over             21h 24m over
 Charge             USD 21,400.00 demurrage  USD 21,400.00 demurrage
 
 The two charges are the same.
+Exceptions with no event: ship crane
 
 Agreed periods
 ==============
