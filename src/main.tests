@@ -469,3 +469,20 @@ test "exceptions with no event go by the calendar and the accounts as given" wit
     expect run_command(settle_command) == CommandResult { stdout: idle_exceptions }
   })
 }
+
+test "a zone with no slash is refused, and a good name is offered" with scenarios {
+  name = each("GMT", "EST", "CET", "Singapore")
+  terms = "currency: USD\nzone: {name}\nallowance: 10d\ndemurrage: 24,000 per day\n"
+  agreed = "2027-03-12 00:00 notice\n2027-03-30 00:00 completed\n"
+  with_call(terms, agreed, agreed, () => {
+    expect run_command("contract owner customer") == CommandResult {
+      exit_code: 1,
+      stderr: "port-time: contract:2: '{name}' isn't UTC or a known time zone with a slash, "
+        + "such as Europe/London\n",
+    }
+
+    // London's clocks skip an hour of the eight days on demurrage.
+    write_file("contract", terms.replace(name, "Europe/London"))
+    expect run_command("contract owner customer").stdout.contains("USD 191,000.00 demurrage")
+  })
+}
