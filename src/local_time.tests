@@ -59,3 +59,30 @@ test "a time is shown as it was written, where the zone's offset had odd seconds
   port = PortZone.named(each("Europe/Amsterdam", "Africa/Monrovia"))
   expect port.show(at(port, "1900-01-01", "05:00")) == "1900-01-01 05:00"
 }
+
+test "what a port's clocks are called for just part of the year isn't a zone" {
+  seasons = ["2027-01-15", "2027-07-15"].map(date => to_moment(at(PortZone.fixed(), date, "12:00")))
+  var called = Set<Text>()
+  for name in tzdata.names() {
+    clocks = tzdata.load(name) else panic("the database has its own names")
+    offsets = seasons.map(moment => clocks.offset_at(moment))
+    if offsets[0].seconds != offsets[1].seconds {
+      called.extend(offsets.map(offset => offset.name))
+    }
+  }
+
+  expect called.has("GMT") and called.has("EST")
+  for name in called { expect PortZone.named(name) fails Invalid { .. } }
+}
+
+test "the zones are UTC and the known names that have a slash" {
+  for name in tzdata.names() {
+    if name == "UTC" or name.contains("/") {
+      expect PortZone.named(name) succeeds
+    } else {
+      expect PortZone.named(name) fails Invalid { .. }
+    }
+  }
+
+  expect PortZone.named(each("Europe/Atlantis", "/", "/UTC", "GMT/", "utc")) fails Invalid { .. }
+}
