@@ -40,6 +40,7 @@ None.
 - Each charge is rounded once, to the cent, with a half going up. A concession's value is the difference between two such charges, so points that don't affect each other can still miss the gap between the accounts by a cent or so each.
 - Any of Unicode's line breaks ends a line and its comment, including a form feed or a word processor's soft break. Line numbers count only LF, CR and CR LF.
 - Names of terms, causes and days ignore case.
+- A zone's name has to be in the database's own case. `Etc/GMT` and `Etc/GMT+5` have a slash, so they're accepted, though they have no summer time and the second is five hours behind UTC.
 - Years run from 1900 to 2999, an allowance or a turn time is at most a century, a daily rate is at most 10,000,000,000, and a loading rate at most 1,000,000,000. These keep the arithmetic exact. So does refusing a fraction such as 1/11: whole percentages and fractions down to tenths all work.
 
 ## Other rules of a settlement

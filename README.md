@@ -20,7 +20,7 @@ A text file with one term on each line. `#` starts a comment. The first three te
 | `allowance: 2d 4h 30m` | The laytime. It can also be a cargo and a rate, as in `24,000 at 9,000 per day`. |
 | `demurrage: 24,000 per day` | What the customer pays, pro rata, for time counted beyond the allowance. |
 | `despatch: 12,000 per day` | What the owner pays for allowance that's left over. Without it, nothing. |
-| `zone: Europe/Paris` | The port's time zone. Without it, the clocks never change. |
+| `zone: Europe/Paris` | The port's time zone: `UTC`, or a known name with a slash. Any other is refused, including `GMT`, `EST`, `CET` and `Singapore`. Without it, the clocks never change. |
 | `turn time: 6h` | How long after the notice takes effect the clock starts. Without it, at once. |
 | `early work: 50%` | What work counts for before the clock starts. Without it, nothing. |
 | `exception: rain, 0%, until spent` | A cause that you name, what its time counts for (a percentage, or a fraction such as `2/3`), and whether that holds `until spent`, `once spent` or `always`. Add `, unless used` if work lifts it. |

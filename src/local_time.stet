@@ -13,10 +13,13 @@ pub type PortZone { zone: zone.Zone }
 // A port whose clocks never change.
 pub fn PortZone.fixed() -> PortZone { PortZone { zone: zone.Zone.new_utc() } }
 
+// The database also has names such as GMT and EST, which leave out the port's summer time.
 pub fn PortZone.named(name: Str) -> PortZone {
-  found =
-    tzdata.load(name) else fail invalid("'{name}' isn't a time zone, such as Europe/Amsterdam")
-  PortZone { zone: found }
+  if (name == "UTC" or name.has('/')) and tzdata.load(name) is some(found) {
+    return PortZone { zone: found }
+  }
+
+  fail invalid("'{name}' isn't UTC or a known time zone with a slash, such as Europe/London")
 }
 
 // Some zones were once offset by odd seconds. Rounding up keeps the minute that their clocks
