@@ -67,3 +67,17 @@ sed 's/^allowance: .*/allowance: 28d/; s/0%, until spent/50%, once spent/' contr
 expect_line 'The two charges are USD 10,080.00 apart.'
 [ "$(grep -c 'USD 5.00 to the customer' report)" = 2016 ]
 [ "$(grep -c "DON'T ADD" report)" = 0 ]
+
+# Each shower's line is followed by the notice again, and 2,000 more exceptions have no event.
+awk 'BEGIN { for (n = 1; n <= 2000; n++) print "exception: cause " n ", 0%, always" }' >> contract
+awk '{ print } /rain/ { print "2027-01-01 00:00 notice" }' customer > repeated
+"$PROGRAM" contract owner repeated > report
+expect_line 'The two charges are USD 26,880.00 apart.'
+expect_line "Exceptions with no event: $(seq 2000 | sed 's/^/cause /' | paste -sd, - | sed 's/,/, /g')"
+
+echo '2027-01-01 00:01 notice' >> repeated
+status=0
+"$PROGRAM" contract owner repeated > report 2> refusal || status=$?
+[ "$status" = 1 ]
+[ ! -s report ]
+grep -q 'repeated:5379: this notice differs' refusal
