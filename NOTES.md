@@ -26,6 +26,7 @@ None.
 - Only the contract's `holiday:` dates hold a notice back, even if both accounts record a holiday.
 - A period includes the minute at its start and not the one at its end, so a notice at closing time waits until the office next opens.
 - A weekly time or a holiday begins and ends when the port's clocks first reach its times, even if they skip or repeat them.
+- A range of days with an earlier end means every night, so `Fri-Mon 17:00 to 08:00` is four nights and not a weekend.
 - An account may record a weekly cause or a holiday itself. That's a point only where the contract's calendar doesn't have it, whether during the call or outside it.
 - Between the clock's start and completion, time counts whether or not anyone works.
 - The minute in which the allowance runs out counts at its laytime rate. From the next minute, `until spent` exceptions lapse and `once spent` ones apply. With an allowance of nothing, that's so from the start.
@@ -38,8 +39,9 @@ None.
 - An account is refused if it completes twice, completes before its notice, or has work after completion.
 - An allowance that's given as a cargo and a rate isn't rounded, though it's shown to a hundredth of a minute.
 - Each charge is rounded once, to the cent, with a half going up. A concession's value is the difference between two such charges, so points that don't affect each other can still miss the gap between the accounts by a cent or so each.
+- `#` starts a comment even before a number, so `owner concedes: 1 #2 #3` settles only point 1.
 - Any of Unicode's line breaks ends a line and its comment, including a form feed or a word processor's soft break. Line numbers count only LF, CR and CR LF.
-- Names of terms, causes and days ignore case.
+- Names of terms, causes and days ignore case, by Unicode's default rule, which doesn't pair the Turkish ı with I, or İ with i. The report spells a cause as it's compared, so `Straße` is `strasse`.
 - A zone's name has to be in the database's own case. `Etc/GMT` and `Etc/GMT+5` have a slash, so they're accepted, though they have no summer time and the second is five hours behind UTC.
 - Years run from 1900 to 2999, an allowance or a turn time is at most a century, a daily rate is at most 10,000,000,000, and a loading rate at most 1,000,000,000. These keep the arithmetic exact. So does refusing a fraction such as 1/11: whole percentages and fractions down to tenths all work.
 

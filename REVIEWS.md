@@ -1,4 +1,5 @@
 # Reviews
+The owner has decided all of the questions below. A second `--settle`, a cargo such as `24.000`, notices at different minutes and a zone such as `GMT` are now refused, and the report lists the exceptions that have no event. The rest stay as built.
 
 ## 2027-01-09, at dd461d5 (after `once spent`)
 No bug was found.
