@@ -28,6 +28,8 @@ A text file with one term on each line. `#` starts a comment. The first three te
 | `holiday: 2027-03-29` | A whole day with the cause `holiday`, in both accounts. It needs that `exception:` line. |
 | `office hours: Mon-Fri 08:00 to 17:00` | A notice that's given at another time, or on one of the contract's `holiday:` dates, takes effect when the office next opens. |
 
+Name the zone after a place. `Etc/GMT` and `Etc/GMT+5` have a slash, so they're accepted, but they have no summer time, and the second is five hours behind UTC, not ahead.
+
 Thousands take a comma. So a cargo or a loading rate such as `24.000`, which could be read either way, is refused. That's any figure with one to three digits, the first not 0, then a point and exactly three digits. `0.125`, `24.5`, `1234.567` and `24,000.500` are all decimals. For 950.255 tonnes, give both figures in kilograms, as in `950,255 at 9,000,000 per day`.
 
 Where exceptions overlap, the lowest rate applies. So a cause can have two lines, such as `0%, until spent` and `50%, always`, to count as nothing on laytime and as half on demurrage.
@@ -90,6 +92,10 @@ That prints [examples/settled.txt](examples/settled.txt), which begins:
     Customer's charge:  USD 2,000.00 to the owner, making it USD 54,500.00 demurrage
 
 The usual report follows, for the accounts as settled. It lists just the open points, under their old numbers, and values and flags them afresh. So the rain that was worth USD 46,000 is now worth USD 2,000.
+
+## Limits
+- **The time zones are built in.** If a country changes its rules for the clocks, calls there can be an hour out, with no warning, until the program is built again with newer data.
+- **A long call with many linked points every day can be slow.** With 14 points that affect each other on every day, a call of 30 days took about a second, 90 days took 8 seconds, and a year took two minutes.
 
 ## What's proved, and what's tested
 The proofs start once the files have been read, and stop before the figures are put into words. So reading your lines and printing the report are only tested. The proofs hold for any contract and events, in any run that doesn't crash.
