@@ -59,6 +59,8 @@ test "a missing file or operand exits with 2" with scenarios {
   with_example(() => {
     expect run_command("contract x customer")
       == CommandResult { exit_code: 2, stderr: "port-time: \"x\": no such file or folder\n" }
+    expect run_command("contract owner x")
+      == CommandResult { exit_code: 2, stderr: "port-time: \"x\": no such file or folder\n" }
     expect run_command("contract owner").exit_code == 2
   })
 }
@@ -484,5 +486,119 @@ test "a zone with no slash is refused, and a good name is offered" with scenario
     // London's clocks skip an hour of the eight days on demurrage.
     write_file("contract", terms.replace(name, "Europe/London"))
     expect run_command("contract owner customer").stdout.contains("USD 191,000.00 demurrage")
+  })
+}
+
+const early_work: Str = embed "golden/early_work.txt"
+const notice_at_closing: Str = embed "golden/notice_at_closing.txt"
+const repeated_hour: Str = embed "golden/repeated_hour.txt"
+const two_groups: Str = embed "golden/two_groups.txt"
+const too_many_to_try: Str = embed "golden/too_many_to_try.txt"
+
+test "work before the clock starts counts at its own rate" with scenarios {
+  terms = """
+    currency: USD
+    allowance: 24h
+    demurrage: 24,000 per day
+    despatch: 12,000 per day
+    turn time: 6h
+    early work: 50%
+    exception: ship crane, 1/3, always
+    """
+  owner = """
+    2027-03-01 08:00 notice
+    2027-03-01 06:00 to 2027-03-02 12:00 work
+    2027-03-01 10:00 to 13:00 ship crane
+    2027-03-02 12:00 completed
+    """
+  with_call(terms, owner, owner.replace("06:00 to", "09:00 to"), () => {
+    expect run_command("contract owner customer") == CommandResult { stdout: early_work }
+  })
+}
+
+test "a notice at closing time waits out the holidays and the weekend" with scenarios {
+  terms = """
+    currency: USD
+    allowance: 2d
+    demurrage: 24,000 per day
+    despatch: 12,000 per day
+    office hours: Mon-Fri 08:00 to 17:00
+    exception: weekend, 0%, until spent
+    exception: holiday, 0%, until spent
+    weekly: weekend, Sat 12:00 to Mon 08:00
+    holiday: 2027-03-26
+    holiday: 2027-03-29
+    """
+  owner = "2027-03-25 16:59 notice  # sent\n2027-03-31 20:00 completed\n"
+  customer = "2027-03-25 17:00 notice  # received\n2027-03-31 20:00 completed\n"
+  with_call(terms, owner, customer, () => {
+    expect run_command("contract owner customer") == CommandResult { stdout: notice_at_closing }
+  })
+}
+
+test "an hour that the clocks repeat counts twice, and its times need an offset" with scenarios {
+  terms = """
+    currency: USD
+    allowance: 24h
+    demurrage: 24,000 per day
+    zone: Europe/Paris
+    exception: rain, 0%, until spent
+    """
+  owner = "2027-10-30 20:00 notice\n2027-10-31 22:00 completed\n"
+  customer = owner + "2027-10-31 02:30+02:00 to 02:30+01:00 rain  # weather station\n"
+  with_call(terms, owner, customer.replace("\n", "\r\n"), () => {
+    expect run_command("contract owner customer") == CommandResult { stdout: repeated_hour }
+
+    write_file("customer", owner + "2027-10-31 02:30 to 04:00 rain\n")
+    expect run_command("contract owner customer") == CommandResult {
+      exit_code: 1,
+      stderr: "port-time: customer:3: at this port, 2027-10-31 02:30 has to be written as "
+        + "02:30+02:00 or 02:30+01:00\n",
+    }
+  })
+}
+
+const stoppage_contract = """
+  currency: USD
+  allowance: 0h
+  demurrage: 24,000 per day
+  exception: crane, 0%, always
+  exception: strike, 0%, always
+  """
+
+const one_day = "2027-03-01 00:00 notice\n2027-03-01 23:00 completed\n"
+
+test "each group is flagged and priced by itself" with scenarios {
+  customer = one_day + """
+    2027-03-01 02:00 to 04:00 crane
+    2027-03-01 03:00 to 05:00 strike
+    2027-03-01 07:00 to 08:00 crane
+    2027-03-01 10:00 to 15:00 strike
+    2027-03-01 11:00 to 12:00 crane
+    2027-03-01 13:00 to 14:00 crane
+    """
+  with_call(stoppage_contract, one_day, customer, () => {
+    expect run_command("contract owner customer") == CommandResult { stdout: two_groups }
+  })
+}
+
+test "fifteen points that may affect each other are all flagged" with scenarios {
+  var customer = one_day + "2027-03-01 02:00 to 20:00 strike\n"
+  for hour in 3..=16 {
+    customer.add("2027-03-01 {hour.zero_pad(2)}:00 to {hour.zero_pad(2)}:30 crane\n")
+  }
+
+  with_call(stoppage_contract, one_day, customer, () => {
+    expect run_command("contract owner customer") == CommandResult { stdout: too_many_to_try }
+  })
+}
+
+test "a misspelled cause in an account is refused" with scenarios {
+  with_call(stoppage_contract, one_day, one_day + "2027-03-01 02:00 to 04:00 crain\n", () => {
+    expect run_command("contract owner customer") == CommandResult {
+      exit_code: 1,
+      stderr: "port-time: customer:3: 'crain' isn't notice, work, completed "
+        + "or one of the contract's exceptions\n",
+    }
   })
 }
