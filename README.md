@@ -59,7 +59,7 @@ Give the one notice that this side relies on, and make any others comments. An a
 - A line under the two charges, such as **`Exceptions with no event: rian, strike`**, lists each cause on an `exception:` line that neither account records at any time, even outside the call. That may be right, or the cause may be misspelled, so that its clause does nothing. A cause with a `weekly:` line isn't listed, and nor is `holiday` if the contract has a `holiday:` date. Each is given once, in lower case and in the contract's order, whatever its share. With none, there's no line, and a settlement never changes it.
 - A period is **agreed** if it adds the same to both clocks, and **disputed** if it doesn't. Agreed facts can give a disputed period, when just one side's allowance is spent.
 - Events of one kind are paired where they overlap. Each part that only one account has is a **point**, shown with the lines behind it, and with what each side's charge becomes if it concedes that point alone.
-- A point is flagged **DON'T ADD** if its value depends on another, under any way of settling the rest. Each such group is priced by running the clock again. Values are never totalled.
+- A point is flagged **DON'T ADD** if its value depends on another, for any way in which the rest might be won. Each such group is priced by running the clock again. Values are never totalled.
 - If more than 14 points might affect each other, there are too many combinations to try. They're all flagged, and the report says "may".
 
 ## A settlement

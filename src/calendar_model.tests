@@ -422,7 +422,7 @@ pub fn Call.as_given(self) -> Standing {
   Standing { call: self, diaries: Side.all.map(side => @diary(side)), points, numbers }
 }
 
-// Tries every settlement of the open differences.
+// Runs every trial of who wins the open differences.
 pub fn Standing.links(self) -> List<(Size, Size)> {
   // Nothing counts after both sides have completed, so the search leaves those hours out.
   (_, end) = @call.extent()

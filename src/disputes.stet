@@ -1,4 +1,4 @@
-// The points on which the accounts differ, and what the clock shows as they're settled.
+// The points on which the accounts differ, and what the clock shows if either side wins each.
 part proofs/points, proofs/concessions
 
 import ./clock { Stretch, Ticks }
@@ -135,44 +135,44 @@ fn Pairing.add(edit self, slices: [Slice], at: Size, side: Side, fact: Fact) {
   }
 }
 
-// One way of deciding every point. It keeps its stretches, so that changing a point only has to
-// work out the rates where that point is.
-pub type Settlement { pub readonly winners: List<Side>, pub readonly stretches: List<Stretch> }
+// A trial of who wins each point, from which the values and the flags are worked out. It keeps its
+// stretches, so that changing a point only has to work out the rates where that point is.
+pub type Trial { pub readonly winners: List<Side>, pub readonly stretches: List<Stretch> }
 
-pub fn Disputes.settle(self, winner: fn(Point) -> Side) -> Settlement {
+pub fn Disputes.trial(self, winner: fn(Point) -> Side) -> Trial {
   claim @is_up_to_date(result)
   claim every i in 0..@points.size { result.winners[i] == winner(@points[i]) }
 
   winners = @points.map(winner)
-  Settlement { winners, stretches: List.filled_by(@slices.size, at => @stretch(at, winners)) }
+  Trial { winners, stretches: List.filled_by(@slices.size, at => @stretch(at, winners)) }
 }
 
-pub fn Disputes.award(self, edit settlement: Settlement, point: Size, winner: Side) {
-  proved require @is_up_to_date(settlement)
+pub fn Disputes.award(self, edit trial: Trial, point: Size, winner: Side) {
+  proved require @is_up_to_date(trial)
 
-  claim @is_up_to_date(settlement)
-  claim settlement.winners == (old settlement).winners.with_item_at(point, winner)
+  claim @is_up_to_date(trial)
+  claim trial.winners == (old trial).winners.with_item_at(point, winner)
 
-  spec before = settlement
-  settlement.winners[point] = winner
+  spec before = trial
+  trial.winners[point] = winner
   first = @points[point].first_slice
   for at in first..@points[point].last_slice + 1 {
     invariant every i in 0..@slices.size {
       if first <= i < at {
-        @is_stretch_under(settlement.stretches[i], i, settlement.winners)
+        @is_stretch_under(trial.stretches[i], i, trial.winners)
       } else {
-        settlement.stretches[i] == before.stretches[i]
+        trial.stretches[i] == before.stretches[i]
       }
     }
 
-    settlement.stretches[at] = @stretch(at, settlement.winners)
+    trial.stretches[at] = @stretch(at, trial.winners)
   }
 
   prove every at in 0..@slices.size {
-    @is_stretch_under(settlement.stretches[at], at, settlement.winners)
+    @is_stretch_under(trial.stretches[at], at, trial.winners)
   } by {
     if at < first or at > @points[point].last_slice {
-      other_slices_stand(self, before.stretches[at], at, before.winners, settlement.winners, point)
+      other_slices_stand(self, before.stretches[at], at, before.winners, trial.winners, point)
     }
   }
 }
@@ -197,8 +197,8 @@ fn Disputes.stretch(self, at: Size, winners: [Side]) -> Stretch {
   Stretch(@rules, facts, slice.span.length())
 }
 
-pub fn Disputes.time_counted(self, settlement: Settlement) -> Ticks {
-  clock.run(@tariff.allowance.ticks, settlement.stretches)
+pub fn Disputes.time_counted(self, trial: Trial) -> Ticks {
+  clock.run(@tariff.allowance.ticks, trial.stretches)
 }
 
 // A side's charge before and after it gives way.
@@ -256,32 +256,32 @@ pub fn Disputes.price(self, side: Side, sets: [List<Size>]) -> List<Concession> 
     conceding_everything_gives_the_other_clock(self, side, sets[i])
   }
 
-  var settlement = @settle(_ => side), priced = List<Concession>()
-  before = @tariff.charge(@time_counted(settlement))
-  proof settlement_runs_as_conceded(self, settlement, side, [])
+  var trial = @trial(_ => side), priced = List<Concession>()
+  before = @tariff.charge(@time_counted(trial))
+  proof trial_runs_as_conceded(self, trial, side, [])
   proof conceding_nothing_changes_nothing(self, side)
   for conceded in sets {
     // Each set starts from the side's own account, since the last one was taken back.
-    invariant @is_up_to_date(settlement) and every winner in settlement.winners { winner == side }
+    invariant @is_up_to_date(trial) and every winner in trial.winners { winner == side }
 
-    @award_all(edit settlement, conceded, side.other())
-    proof settlement_runs_as_conceded(self, settlement, side, conceded)
-    priced.push(Concession { before, after: @tariff.charge(@time_counted(settlement)) })
-    @award_all(edit settlement, conceded, side)
+    @award_all(edit trial, conceded, side.other())
+    proof trial_runs_as_conceded(self, trial, side, conceded)
+    priced.push(Concession { before, after: @tariff.charge(@time_counted(trial)) })
+    @award_all(edit trial, conceded, side)
   }
 
   priced
 }
 
-fn Disputes.award_all(self, edit settlement: Settlement, points: [Size], winner: Side) {
-  proved require @is_up_to_date(settlement)
+fn Disputes.award_all(self, edit trial: Trial, points: [Size], winner: Side) {
+  proved require @is_up_to_date(trial)
 
-  claim @is_up_to_date(settlement)
+  claim @is_up_to_date(trial)
   claim every i in 0..@points.size {
-    settlement.winners[i] == if points.has(i) { winner } else { (old settlement).winners[i] }
+    trial.winners[i] == if points.has(i) { winner } else { (old trial).winners[i] }
   }
 
-  for point in points { @award(edit settlement, point, winner) }
+  for point in points { @award(edit trial, point, winner) }
 }
 
 // Every concession starts from that side's charge in the summary, and conceding every point arrives

@@ -1,9 +1,9 @@
-// Finds the points that affect each other. Two do if there's any way of settling the rest in which
-// the value of one depends on who wins the other. It isn't enough to try them in pairs: a third
-// point can hide the effect, or be needed to bring it about.
+// Finds the points that affect each other. Two do if, for any winners of the rest, the value of one
+// depends on who wins the other. It isn't enough to try them in pairs: a third point can hide the
+// effect, or be needed to bring it about.
 //
-// Trying every settlement takes twice as long for each point. So the points are first split into
-// sets that can't affect one another, and then every settlement is tried within each set.
+// Running every trial takes twice as long for each point. So the points are first split into sets
+// that can't affect one another, and then every trial is run within each set.
 import graph
 import ./counting { Fact, Rules }
 import ./disputes { Disputes, Point }
@@ -36,10 +36,10 @@ pub fn find(disputes: Disputes, limit: Int = most_tried) -> List<Group> {
 // Points can meet in three ways: they share a minute, or they move the end of the allowance across
 // an exception that lapses or begins there, or they decide whether it's spent at all.
 fn suspect_sets(disputes: Disputes) -> List<List<Size>> {
-  // Every other settlement spends the allowance between these two. Its time counted can be outside
+  // Every other trial spends the allowance between these two. Its time counted can be outside
   // theirs by part of a minute, but only through a slice that's in doubt below.
-  slowest = disputes.settle(point => side_that_counts_less(point))
-  fastest = disputes.settle(point => side_that_counts_less(point).other())
+  slowest = disputes.trial(point => side_that_counts_less(point))
+  fastest = disputes.trial(point => side_that_counts_less(point).other())
   tariff = disputes.tariff
   spent_soonest = timeline.spent_at(tariff.allowance.ticks, disputes.slices, fastest.stretches)
   spent_latest = timeline.spent_at(tariff.allowance.ticks, disputes.slices, slowest.stretches)
@@ -84,7 +84,7 @@ fn side_that_counts_less(point: Point) -> Side {
 
 fn may_hold(slice: Slice, fact: Fact) -> Bool { slice.owner.has(fact) or slice.customer.has(fact) }
 
-// Returns false only if the fact can't change this slice's rate, however the points are settled.
+// Returns false only if the fact can't change this slice's rate, whoever wins the points.
 fn may_matter(
   rules: Rules,
   slice: Slice,
@@ -106,17 +106,17 @@ fn may_matter(
   }
 }
 
-// The charge for each way of settling these points. The customer wins those whose bits are set in
+// The charge for each trial of these points. The customer wins those whose bits are set in
 // the index. Amounts aren't rounded, so that a cent of rounding isn't taken for an interaction.
 fn every_charge(disputes: Disputes, points: [Size]) -> List<i128> {
-  var settlement = disputes.settle(_ => :owner), charges = List<i128>()
+  var trial = disputes.trial(_ => :owner), charges = List<i128>()
   for choice in 0..(1 << points.size) {
     for bit, point in points {
       winner: Side = if ((choice >> bit) & 1) == 1 { :customer } else { :owner }
-      if settlement.winners[point] != winner { disputes.award(edit settlement, point, winner) }
+      if trial.winners[point] != winner { disputes.award(edit trial, point, winner) }
     }
 
-    charges.push(disputes.tariff.exact_charge(disputes.time_counted(settlement)))
+    charges.push(disputes.tariff.exact_charge(disputes.time_counted(trial)))
   }
 
   charges

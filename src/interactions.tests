@@ -85,7 +85,7 @@ test "two points can't both wipe out the same demurrage" {
   expect groups_for("19h", [], ["01:00 to 02:00 crane", "03:00 to 04:00 crane"]) == [[0, 1]]
 }
 
-// Tries every settlement of all the points on the model.
+// Runs every trial of who wins the points on the model.
 fn model_links(terms: Terms, owner: Story, customer: Story, points: [Point]) -> List<(Size, Size)> {
   own = owner.diary(terms)
   other = customer.diary(terms)

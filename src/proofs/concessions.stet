@@ -1,4 +1,4 @@
-// Why a settlement, which is changed a few slices at a time, runs the clock of the amended account.
+// Why a trial, which is changed a few slices at a time, runs the clock of the amended account.
 part of disputes
 
 spec fn are_points_of(points: [Point], slices: [Slice], call: PortCall) -> Bool {
@@ -48,12 +48,10 @@ spec fn Disputes.is_stretch_under(self, stretch: Stretch, at: Int, winners: [Sid
 }
 
 // None of the stretches is left over from an earlier decision.
-pub spec fn Disputes.is_up_to_date(self, settlement: Settlement) -> Bool {
-  settlement.winners.size == @points.size
-    and settlement.stretches.size == @slices.size
-    and every at in 0..@slices.size {
-      @is_stretch_under(settlement.stretches[at], at, settlement.winners)
-    }
+pub spec fn Disputes.is_up_to_date(self, trial: Trial) -> Bool {
+  trial.winners.size == @points.size
+    and trial.stretches.size == @slices.size
+    and every at in 0..@slices.size { @is_stretch_under(trial.stretches[at], at, trial.winners) }
 }
 
 proof fn other_slices_stand(
@@ -126,7 +124,7 @@ proof fn fact_follows_its_point(
   }
 }
 
-proof fn settled_minute_counts_as_conceded(
+proof fn trial_minute_counts_as_conceded(
   found: Disputes,
   winners: [Side],
   side: Side,
@@ -138,44 +136,39 @@ proof fn settled_minute_counts_as_conceded(
   require 0 <= at < found.slices.size,
     found.slices[at].span.start <= minute < found.slices[at].span.end
 
-  spec settled = found.facts_under(winners, at)
+  spec upheld = found.facts_under(winners, at)
   spec amended = found.facts_conceding(side, conceded, minute)
-  claim count_alike(found.rules, settled, amended)
+  claim count_alike(found.rules, upheld, amended)
 
   spec slice = found.slices[at]
   prove found.call.is_shown_by(slice, minute)
   prove every fact: Fact {
-    settled.has(fact)
+    upheld.has(fact)
       == slice.says(if found.is_conceded(conceded, fact, minute) { side.other() } else { side })
         .has(fact)
   } by {
     fact_follows_its_point(found, winners, side, conceded, at, minute, fact)
   }
 
-  counting.same_or_idle_facts_count_alike(found.rules, settled, amended)
+  counting.same_or_idle_facts_count_alike(found.rules, upheld, amended)
 }
 
-proof fn settlement_runs_as_conceded(
-  found: Disputes,
-  settlement: Settlement,
-  side: Side,
-  conceded: [Size],
-) {
-  require found.is_up_to_date(settlement), concedes(settlement.winners, side, conceded)
+proof fn trial_runs_as_conceded(found: Disputes, trial: Trial, side: Side, conceded: [Size]) {
+  require found.is_up_to_date(trial), concedes(trial.winners, side, conceded)
 
-  claim clock.after_stretches(found.tariff.allowance.ticks, settlement.stretches)
+  claim clock.after_stretches(found.tariff.allowance.ticks, trial.stretches)
     == found.clock_conceding(side, conceded)
 
   prove every at in 0..found.slices.size {
     every minute in found.slices[at].span.start..found.slices[at].span.end {
       count_alike(
         found.rules,
-        found.facts_under(settlement.winners, at),
+        found.facts_under(trial.winners, at),
         found.facts_conceding(side, conceded, minute),
       )
     }
   } by {
-    settled_minute_counts_as_conceded(found, settlement.winners, side, conceded, at, minute)
+    trial_minute_counts_as_conceded(found, trial.winners, side, conceded, at, minute)
   }
 
   timeline.slices_add_up(
@@ -183,7 +176,7 @@ proof fn settlement_runs_as_conceded(
     found.tariff.allowance.ticks,
     minute => found.facts_conceding(side, conceded, minute),
     found.slices,
-    settlement.stretches,
+    trial.stretches,
     latest,
   )
 }
