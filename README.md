@@ -75,9 +75,9 @@ A text file that says how some of the points are settled. Comments, line breaks,
 - A **split** allows what's asserted, in both accounts, for half the point's minutes, rounded down. That's the later part if both sides have the fact in the minute after the point but not in the minute before, and otherwise the earlier part. To cut somewhere else, give the point's number alone, with `at` and a time inside it.
 - The file is refused if a number or a name matches no point, a range runs backward, or a number, a name or `the rest` is given twice.
 
-In [examples/deal.txt](examples/deal.txt), the owner concedes the notice and the customer the crane:
+In [examples/settlement.txt](examples/settlement.txt), the owner concedes the notice and the customer the crane:
 
-    tmp/main examples/contract.txt examples/owner.txt examples/customer.txt --settle examples/deal.txt
+    tmp/main examples/contract.txt examples/owner.txt examples/customer.txt --settle examples/settlement.txt
 
 That prints [examples/settled.txt](examples/settled.txt), which begins:
 

@@ -6,12 +6,12 @@ import io
 import system
 import ./account
 import ./contract
-import ./deal
+import ./settlement_file
 import ./disputes { Disputes }
 import ./lines { Invalid }
 import ./port_call { PortCall }
 import ./report
-import ./settling
+import ./settlement
 
 // Reconciles a shipowner's and a customer's accounts of a port call, and prices each disagreement.
 data Options {
@@ -37,8 +37,8 @@ fn read_file<T: Owned>(file: cli.File, parse: fn(Str) -> T fails Invalid) -> T {
 
 fn price_settlement(call: PortCall, file: cli.File) -> Text {
   points = Disputes(call).points
-  decisions = read_file(file, text => deal.read(call.contract.zone, points, text))
-  report.write_settled(call, settling.settle(call, points, decisions))
+  decisions = read_file(file, text => settlement_file.read(call.contract.zone, points, text))
+  report.write_settled(call, settlement.settle(call, points, decisions))
 }
 
 fn run(options: Options) {

@@ -5,7 +5,7 @@ const example_contract: Str = embed "../examples/contract.txt"
 const example_owner: Str = embed "../examples/owner.txt"
 const example_customer: Str = embed "../examples/customer.txt"
 const example_report: Str = embed "../examples/report.txt"
-const example_deal: Str = embed "../examples/deal.txt"
+const example_settlement: Str = embed "../examples/settlement.txt"
 const example_settled: Str = embed "../examples/settled.txt"
 
 fn with_example(scene: fn()) {
@@ -16,7 +16,7 @@ fn with_example(scene: fn()) {
       ("contract", example_contract),
       ("owner", example_owner),
       ("customer", example_customer),
-      ("deal", example_deal),
+      ("settlement", example_settlement),
     ],
     scene,
   )
@@ -72,7 +72,7 @@ test "a comment doesn't swallow the event after a word processor's line break" w
   })
 }
 
-const settle_command = "contract owner customer --settle deal"
+const settle_command = "contract owner customer --settle settlement"
 
 test "the example's settlement" with scenarios {
   with_example(() => {
@@ -82,14 +82,14 @@ test "the example's settlement" with scenarios {
 
 test "a mistake in a settlement is reported with its line, and nothing is printed" with scenarios {
   with_example(() => {
-    write_file("deal", "owner concedes: 1-3\ncustomer concedes: 2\n")
+    write_file("settlement", "owner concedes: 1-3\ncustomer concedes: 2\n")
     expect run_command(settle_command)
-      == CommandResult { exit_code: 1, stderr: "port-time: deal:2: point 2 is given twice\n" }
+      == CommandResult { exit_code: 1, stderr: "port-time: settlement:2: point 2 is given twice\n" }
 
-    write_file("deal", "owner concedes: 1\n\nsplit: 2 at 2027-03-04 10:00\n")
+    write_file("settlement", "owner concedes: 1\n\nsplit: 2 at 2027-03-04 10:00\n")
     expect run_command(settle_command) == CommandResult {
       exit_code: 1,
-      stderr: "port-time: deal:3: 2027-03-04 10:00 isn't inside point 2, 2027-03-04 08:00 to 10:00\n",
+      stderr: "port-time: settlement:3: 2027-03-04 10:00 isn't inside point 2, 2027-03-04 08:00 to 10:00\n",
     }
   })
 }
@@ -109,7 +109,7 @@ const starting_together: Str = embed "golden/starting_together.txt"
 
 test "with every point settled, there's one charge and no disputed period" with scenarios {
   with_example(() => {
-    write_file("deal", "customer concedes: the rest\nsplit: rain\n")
+    write_file("settlement", "customer concedes: the rest\nsplit: rain\n")
     expect run_command(settle_command) == CommandResult { stdout: all_settled }
   })
 }
@@ -155,7 +155,7 @@ test "open points keep their numbers, and are valued and flagged afresh" with sc
         """,
     )
     write_file(
-      "deal",
+      "settlement",
       """
         owner concedes: rain
         customer concedes: 7-8
@@ -189,7 +189,7 @@ test "a split rounds down, and may move the start or the completion" with scenar
         """,
     )
     write_file(
-      "deal",
+      "settlement",
       """
         split: notice, completed, rain
         customer concedes: work
@@ -220,7 +220,7 @@ test "points that start together have one order, with or without a settlement" w
     )
     expect run_command("contract owner customer") == CommandResult { stdout: starting_together }
 
-    write_file("deal", "# nothing is agreed yet\n")
+    write_file("settlement", "# nothing is agreed yet\n")
     expect run_command(settle_command)
       == CommandResult { stdout: "Settlement\n==========\nNone.\n\n{starting_together}" }
   })
@@ -341,7 +341,7 @@ test "a storm on demurrage can be split" with scenarios {
     2027-03-03 07:00 completed
     """
   with_call(storm_contract, owner, customer, () => {
-    write_file("deal", "split: storm\n")
+    write_file("settlement", "split: storm\n")
     expect run_command(settle_command) == CommandResult { stdout: storm_split }
   })
 }
@@ -406,7 +406,7 @@ test "a second --settle is a wrong command line, however it's written" with scen
   command = each(
     "contract owner customer {first} {second}",
     "{first} contract {second} owner customer",
-    "{first} contract owner customer {second} --settle deal",
+    "{first} contract owner customer {second} --settle settlement",
   )
   with_example(() => {
     write_file("first", "owner concedes: 1\n")
@@ -467,7 +467,7 @@ test "exceptions with no event go by the calendar and the accounts as given" wit
     2027-03-02 14:00 completed
     """
   with_call(terms, owner, customer, () => {
-    write_file("deal", "customer concedes: the rest\n")
+    write_file("settlement", "customer concedes: the rest\n")
     expect run_command(settle_command) == CommandResult { stdout: idle_exceptions }
   })
 }

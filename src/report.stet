@@ -8,7 +8,7 @@ import ./money { Money }
 import ./periods { Period, Status }
 import ./port_call { PortCall }
 import ./quantities { show_length, show_money, show_parts, show_share, show_ticks }
-import ./settling { Ruling, Settled }
+import ./settlement { Ruling, Settlement }
 import ./timeline { Side }
 
 pub fn write(call: PortCall, most_tried: Int = interactions.most_tried) -> Text {
@@ -18,12 +18,12 @@ pub fn write(call: PortCall, most_tried: Int = interactions.most_tried) -> Text 
 
 pub fn write_settled(
   given: PortCall,
-  settled: Settled,
+  settlement: Settlement,
   most_tried: Int = interactions.most_tried,
 ) -> Text {
-  numbers = settled.open.map(index => index + 1)
-  usual = reconcile(given, settled.call, Disputes(settled.call), numbers, most_tried)
-  "{section("Settlement", ruling_list(given, settled))}\n{usual}"
+  numbers = settlement.open.map(index => index + 1)
+  usual = reconcile(given, settlement.call, Disputes(settlement.call), numbers, most_tried)
+  "{section("Settlement", ruling_list(given, settlement))}\n{usual}"
 }
 
 // `given` is the call before any settlement, and `numbers` has the number that the reader knows
@@ -66,16 +66,16 @@ fn show_charge(call: PortCall, charge: Money) -> Text {
 }
 
 // The charges come from running the clock again, and never from the values of the points.
-fn ruling_list(given: PortCall, settled: Settled) -> Text {
-  if settled.rulings.is_empty() { return "None.\n" }
+fn ruling_list(given: PortCall, settlement: Settlement) -> Text {
+  if settlement.rulings.is_empty() { return "None.\n" }
   var text = ""
-  for ruling in settled.rulings {
+  for ruling in settlement.rulings {
     text.add("{ruling.index + 1}. {heading(given, ruling.point)}\n")
     text.add("   Line {ruling.decision.line_number}: {show_ruling(given, ruling)}\n")
   }
 
   moves: List<List<Text>> = Side.all.map(side => {
-    moved = Concession { before: given.charge(side), after: settled.call.charge(side) }
+    moved = Concession { before: given.charge(side), after: settlement.call.charge(side) }
     ["{side.title}'s charge:", show_concession(given, moved)]
   })
 

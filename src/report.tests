@@ -1,9 +1,9 @@
 import random
 import ./calendar_model { Call }
-import ./deal
+import ./settlement_file
 import ./model { read_call }
 import ./report_model { expected_report, expected_settlement, groups_of, without_layout }
-import ./settlement_model { Offer }
+import ./settlement_model { GeneratedSettlement }
 
 const terms = """
   currency: EUR
@@ -229,11 +229,17 @@ test "no term or event is lost, however its lines are broken" (generated: Call, 
 
 fn settled_report(call: PortCall, text: Str) -> Text {
   points = Disputes(call).points
-  write_settled(call, settling.settle(call, points, deal.read(call.contract.zone, points, text)))
+  write_settled(
+    call,
+    settlement.settle(call, points, settlement_file.read(call.contract.zone, points, text)),
+  )
 }
 
-test "the whole report of a settlement is the model's" (generated: Call, offer: Offer) {
-  (text, outcomes) = offer.written_for(generated)
+test "the whole report of a settlement is the model's" (
+  generated: Call,
+  settlement: GeneratedSettlement,
+) {
+  (text, outcomes) = settlement.written_for(generated)
   settled = settlement_model.after(generated, outcomes)
   expected =
     expected_settlement(settled, outcomes) + expected_report(settled, groups_of(settled.links()))
@@ -259,11 +265,11 @@ fn settled_and_charged(report: Str) -> List<Text> {
 
 test "reordering any file's lines changes nothing that's settled or charged" (
   generated: Call,
-  offer: Offer,
+  settlement: GeneratedSettlement,
   seed: u64,
 ) {
   var rng = random.new(seed)
-  (text, _) = offer.written_for(generated)
+  (text, _) = settlement.written_for(generated)
   contract = shuffled(generated.terms.text(), edit rng)
   owner = shuffled(generated.text(:owner), edit rng)
   customer = shuffled(generated.text(:customer), edit rng)
@@ -292,8 +298,11 @@ test "conceding just one point or group gets the figure that was offered" (
   }
 }
 
-test "settling every point leaves nothing in dispute" (generated: Call, offer: Offer) {
-  (text, _) = Offer { ..offer, the_rest: none }.written_for(generated)
+test "settling every point leaves nothing in dispute" (
+  generated: Call,
+  settlement: GeneratedSettlement,
+) {
+  (text, _) = GeneratedSettlement { ..settlement, the_rest: none }.written_for(generated)
   report = settled_report(generated.read(), "{text}\nsplit: the rest")
   expect report.contains("The two charges are the same.") and report.ends_with(nothing_in_dispute)
 }

@@ -8,7 +8,7 @@ pub type Move = concede(Side) | split
 pub data Numbered { move: Move, cut: HourOfDay? }
 
 // The lists are used in turn, for each of the call's points or names.
-pub data Offer { by_number: List<Numbered?>, by_name: List<Move?>, the_rest: Move? }
+pub data GeneratedSettlement { by_number: List<Numbered?>, by_name: List<Move?>, the_rest: Move? }
 
 // What becomes of one point. Hours are allowed from the first of the pair until the second.
 pub data Outcome {
@@ -28,7 +28,7 @@ fn in_turn<T: Copy>(choices: [T?], index: Int) -> T? {
 }
 
 // Returns the settlement's file, and what it should do.
-pub fn Offer.written_for(self, call: Call) -> (Text, List<Outcome>) {
+pub fn GeneratedSettlement.written_for(self, call: Call) -> (Text, List<Outcome>) {
   points = call.differences()
   var lines = List<Text>(), by_word = Map<Text, (Move, Int)>(), outcomes = List<Outcome>()
   for index, word in Set.of(points.map(point => Text(point.word()))).keys() {

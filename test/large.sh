@@ -20,8 +20,8 @@ printf '1900-01-02 00:00 notice\n2999-12-31 24:00 completed\n' > customer
 expect_line 'USD 3,443,720,000,000,000.00 demurrage'
 expect_line 'The two charges are USD 10,000,000,000.00 apart.'
 
-echo 'split: notice' > deal
-"$PROGRAM" contract owner customer --settle deal > report
+echo 'split: notice' > settlement
+"$PROGRAM" contract owner customer --settle settlement > report
 expect_line 'USD 5,000,000,000.00 to the customer, making it USD 3,443,715,000,000,000.00 demurrage'
 expect_line 'The two charges are the same.'
 
@@ -55,8 +55,8 @@ expect_line 'The two charges are USD 26,880.00 apart.'
 [ "$(grep -c "DON'T ADD" report)" = 0 ]
 
 # The owner concedes 2,000 of those showers, and all but the last of the others are halved.
-printf 'owner concedes: 1-2000\nsplit: 2001-2687\n' > deal
-"$PROGRAM" contract owner customer --settle deal > report
+printf 'owner concedes: 1-2000\nsplit: 2001-2687\n' > settlement
+"$PROGRAM" contract owner customer --settle settlement > report
 expect_line "Owner's charge:     USD 23,435.00 to the customer"
 expect_line 'The two charges are USD 10.00 apart.'
 expect_line 'point 2688'

@@ -7,7 +7,7 @@ examples=$(dirname "$0")/../examples
 diff "$examples/report.txt" report
 
 "$PROGRAM" "$examples/contract.txt" "$examples/owner.txt" "$examples/customer.txt" \
-  --settle "$examples/deal.txt" > report
+  --settle "$examples/settlement.txt" > report
 diff "$examples/settled.txt" report
 
 "$PROGRAM" --help | grep -q 'CONTRACT OWNER CUSTOMER'

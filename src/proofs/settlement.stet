@@ -1,6 +1,6 @@
 // Why taking out each settled point, and putting back what's allowed, gives the accounts as
 // settled.
-part of settling
+part of settlement
 
 spec fn is_difference(point: Point, call: PortCall) -> Bool {
   every minute in point.span.start..point.span.end {

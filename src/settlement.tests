@@ -14,19 +14,19 @@ const calendar_terms = """
   """
 
 // Each line is written from the day of the month on, in March 2027. The 1st is a Monday.
-fn settled_by(text: Str, owner: [Str], customer: [Str]) -> Settled {
+fn settled_by(text: Str, owner: [Str], customer: [Str]) -> Settlement {
   accounts = [owner, customer].map(events => events.map(event => "2027-03-{event}\n").join(""))
   call = read_call(calendar_terms, accounts[0], accounts[1])
   points = Disputes(call).points
-  settle(call, points, deal.read(call.contract.zone, points, text))
+  settle(call, points, settlement_file.read(call.contract.zone, points, text))
 }
 
 // What's allowed of each point, when the accounts agree on the call's start and end.
 fn allowed_by(text: Str, owner: List<Str>, customer: List<Str>) -> List<Text> {
   ends: List<Str> = ["02 08:00 notice", "04 00:00 completed"]
-  settled = settled_by(text, ends + owner, ends + customer)
-  zone = settled.call.contract.zone
-  settled.rulings.map(ruling => Text(zone.show_span(ruling.allowed).trim_prefix("2027-03-")))
+  settlement = settled_by(text, ends + owner, ends + customer)
+  zone = settlement.call.contract.zone
+  settlement.rulings.map(ruling => Text(zone.show_span(ruling.allowed).trim_prefix("2027-03-")))
 }
 
 test "a split allows the later part only if just the minute after is shared" {
@@ -51,25 +51,25 @@ test "the calendar decides which part is allowed, even outside the call" {
 }
 
 test "a settled start isn't moved again, even if it comes before that side's notice" {
-  settled = settled_by(
+  settlement = settled_by(
     "split: notice",
     ["02 15:00 notice", "04 00:00 completed"],
     ["03 09:00 notice", "04 00:00 completed"],
   )
   side = each(Side.all)
-  expect settled.call.contract.zone.show(settled.call.account(side).clock_start())
+  expect settlement.call.contract.zone.show(settlement.call.account(side).clock_start())
     == "2027-03-03 01:00"
-  expect settled.call.charge(side) == 1380
+  expect settlement.call.charge(side) == 1380
 }
 
 test "nothing counts if the settled completion comes before the settled start" {
-  settled = settled_by(
+  settlement = settled_by(
     "owner concedes: notice\ncustomer concedes: completed",
     ["02 08:00 notice", "02 12:00 completed"],
     ["03 08:00 notice", "03 09:00 to 12:00 work", "03 12:00 completed"],
   )
-  expect settled.call.charge(each(Side.all)) == 0
-  expect settled.open == [2]
+  expect settlement.call.charge(each(Side.all)) == 0
+  expect settlement.open == [2]
 }
 
 type Move = leave | concede(Side) | halve | cut(Time)
@@ -130,11 +130,11 @@ test "the accounts as settled are the model's" (
   call = call_of(terms, owner, customer)
   points = Disputes(call).points
   decisions = decide(points, moves)
-  settled = settle(call, points, decisions)
+  settlement = settle(call, points, decisions)
   diaries = model_diaries([owner.diary(terms), customer.diary(terms)], points, decisions)
   for side in Side.all {
     diary = diaries[Int(side)]
-    own = settled.call.account(side)
+    own = settlement.call.account(side)
     for minute in 0..horizon {
       marks = own.marks.filter(mark => mark.span.covers(minute))
       expect Set.of(marks.map(mark => name_of(mark.fact))) == diary[minute]
@@ -142,14 +142,14 @@ test "the accounts as settled are the model's" (
       expect diary[minute].has("completed") == (minute >= own.completed())
     }
 
-    expect settled.call.charge(side).units == terms.cents(diary)
+    expect settlement.call.charge(side).units == terms.cents(diary)
   }
 
   // The open points are left as they were, in the same order.
-  expect settled.open.all(index => decisions[index] is none)
-  expect Disputes(settled.call).points.map(point => (point.fact, point.asserted_by, point.span))
-    == settled.open.map(
+  expect settlement.open.all(index => decisions[index] is none)
+  expect Disputes(settlement.call).points.map(point => (point.fact, point.asserted_by, point.span))
+    == settlement.open.map(
       index => (points[index].fact, points[index].asserted_by, points[index].span)
     )
-  expect settled.call.extent() == call.extent()
+  expect settlement.call.extent() == call.extent()
 }

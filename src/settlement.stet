@@ -1,8 +1,8 @@
 // Rewrites both accounts as a settlement says, so that the usual clock can be run on them.
-part proofs/settling
+part proofs/settlement
 
 import ./counting { Fact, count_alike, same_facts }
-import ./deal { Decision, Way }
+import ./settlement_file { Decision, Way }
 import ./disputes { Disputes, Point, lists_differences }
 import ./minutes { Minute, Span, earliest, latest }
 import ./periods
@@ -12,8 +12,9 @@ import ./timeline { Mark, Side, asserts }
 // Of the point's minutes, both accounts have its fact in just those that are allowed.
 pub data Ruling { index: Size, point: Point, decision: Decision, allowed: Span }
 
-pub data Settled {
-  call: PortCall,
+// What a settlement does to a call.
+pub data Settlement {
+  call: PortCall,  // The call as settled.
   rulings: List<Ruling>,
   open: List<Size>,  // The position that each of this call's points had before the settlement.
 }
@@ -65,7 +66,7 @@ pub spec fn is_settled_as(
 }
 
 // There's a decision for each of the call's points, or none if it stays open.
-pub fn settle(call: PortCall, points: [Point], decisions: [Decision?]) -> Settled {
+pub fn settle(call: PortCall, points: [Point], decisions: [Decision?]) -> Settlement {
   require decisions.size == points.size
   proved require lists_differences(points, call)
 
@@ -95,7 +96,7 @@ pub fn settle(call: PortCall, points: [Point], decisions: [Decision?]) -> Settle
 
   settled = amend(call, rulings)
   proof rulings_settle_their_points(settled, call, points, decisions, rulings)
-  Settled { call: settled, rulings, open }
+  Settlement { call: settled, rulings, open }
 }
 
 fn allowed_part(call: PortCall, point: Point, way: Way) -> Span {
@@ -155,9 +156,9 @@ fn amend(call: PortCall, rulings: [Ruling]) -> PortCall {
 pub proof fn only_open_points_are_left(call: PortCall, points: [Point], decisions: [Decision?]) {
   require lists_differences(points, call), decisions.size == points.size
 
-  claim if settle(call, points, decisions) returns settled {
+  claim if settle(call, points, decisions) returns settlement {
     every side: Side, fact: Fact, minute: Int {
-      settled.call.says_alone(side, fact, minute)
+      settlement.call.says_alone(side, fact, minute)
         == (call.says_alone(side, fact, minute) and not is_decided(points, decisions, fact, minute))
     }
   }
@@ -171,28 +172,28 @@ pub proof fn settling_every_point_leaves_one_charge(
   require lists_differences(points, call), decisions.size == points.size
   require every decision in decisions { decision is not none }
 
-  claim if settle(call, points, decisions) returns settled
-      and settled.call.charge(:owner) returns owner
-      and settled.call.charge(:customer) returns customer {
+  claim if settle(call, points, decisions) returns settlement
+      and settlement.call.charge(:owner) returns owner
+      and settlement.call.charge(:customer) returns customer {
     owner == customer
   }
 
-  claim if settle(call, points, decisions) returns settled
-      and periods.divide(settled.call) returns divided {
+  claim if settle(call, points, decisions) returns settlement
+      and periods.divide(settlement.call) returns divided {
     every period in divided { period.is_agreed() }
   }
 
-  if settle(call, points, decisions) returns settled {
+  if settle(call, points, decisions) returns settlement {
     prove every minute in earliest..=latest {
-      settled.call.clock_at(:owner, minute) == settled.call.clock_at(:customer, minute)
+      settlement.call.clock_at(:owner, minute) == settlement.call.clock_at(:customer, minute)
     } by {
-      settled_clocks_agree(settled.call, call, points, decisions, minute)
+      settled_clocks_agree(settlement.call, call, points, decisions, minute)
     }
 
-    if periods.divide(settled.call) returns divided {
+    if periods.divide(settlement.call) returns divided {
       prove every period in divided { period.is_agreed() } by {
-        prove settled.call.gain(:owner, period.span.start)
-          == settled.call.gain(:customer, period.span.start)
+        prove settlement.call.gain(:owner, period.span.start)
+          == settlement.call.gain(:customer, period.span.start)
       }
     }
   }
@@ -212,20 +213,20 @@ pub proof fn a_concession_gets_the_figure_offered(
 
   claim if Disputes(call) returns found
       and found.price(side, sets) returns offered
-      and settle(call, found.points, decisions) returns settled
-      and settled.call.charge(side) returns charge {
+      and settle(call, found.points, decisions) returns settlement
+      and settlement.call.charge(side) returns charge {
     charge == offered[at].after
   }
 
   claim if Disputes(call) returns found
-      and settle(call, found.points, decisions) returns settled
-      and settled.call.charge(side.other()) returns after
+      and settle(call, found.points, decisions) returns settlement
+      and settlement.call.charge(side.other()) returns after
       and call.charge(side.other()) returns before {
     after == before
   }
 
-  if Disputes(call) returns found and settle(call, found.points, decisions) returns settled {
-    conceded_clocks(settled.call, found, decisions, side, sets[at])
+  if Disputes(call) returns found and settle(call, found.points, decisions) returns settlement {
+    conceded_clocks(settlement.call, found, decisions, side, sets[at])
   }
 }
 
