@@ -6,8 +6,6 @@ import io
 import system
 import ./account
 import ./contract
-import ./settlement_file
-import ./disputes { Disputes }
 import ./lines { Invalid }
 import ./port_call { PortCall }
 import ./report
@@ -35,19 +33,13 @@ fn read_file<T: Owned>(file: cli.File, parse: fn(Str) -> T fails Invalid) -> T {
   }
 }
 
-fn price_settlement(call: PortCall, file: cli.File) -> Text {
-  points = Disputes(call).points
-  decisions = read_file(file, text => settlement_file.read(call.contract.zone, points, text))
-  report.write_settled(call, settlement.settle(call, points, decisions))
-}
-
 fn run(options: Options) {
   terms = read_file(options.contract, text => contract.read(text))
   owner = read_file(options.owner, text => account.read(terms, text))
   customer = read_file(options.customer, text => account.read(terms, text))
   call = PortCall { contract: terms, owner, customer }
   output = if options.settle is some(file) {
-    price_settlement(call, file)
+    report.write_settled(call, read_file(file, text => settlement.read(call, text)))
   } else {
     report.write(call)
   }

@@ -1,6 +1,5 @@
 import random
 import ./calendar_model { Call }
-import ./settlement_file
 import ./model { read_call }
 import ./report_model { expected_report, expected_settlement, groups_of, without_layout }
 import ./settlement_model { GeneratedSettlement }
@@ -228,11 +227,7 @@ test "no term or event is lost, however its lines are broken" (generated: Call, 
 }
 
 fn settled_report(call: PortCall, text: Str) -> Text {
-  points = Disputes(call).points
-  write_settled(
-    call,
-    settlement.settle(call, points, settlement_file.read(call.contract.zone, points, text)),
-  )
+  write_settled(call, settlement.read(call, text))
 }
 
 test "the whole report of a settlement is the model's" (

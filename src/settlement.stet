@@ -65,6 +65,12 @@ pub spec fn is_settled_as(
     }
 }
 
+// Reads a settlement's file, whose numbers are those of this call's points, and settles the call.
+pub fn read(call: PortCall, text: Str) -> Settlement {
+  points = Disputes(call).points
+  settle(call, points, settlement_file.read(call.contract.zone, points, text))
+}
+
 // There's a decision for each of the call's points, or none if it stays open.
 pub fn settle(call: PortCall, points: [Point], decisions: [Decision?]) -> Settlement {
   require decisions.size == points.size

@@ -16,9 +16,7 @@ const calendar_terms = """
 // Each line is written from the day of the month on, in March 2027. The 1st is a Monday.
 fn settled_by(text: Str, owner: [Str], customer: [Str]) -> Settlement {
   accounts = [owner, customer].map(events => events.map(event => "2027-03-{event}\n").join(""))
-  call = read_call(calendar_terms, accounts[0], accounts[1])
-  points = Disputes(call).points
-  settle(call, points, settlement_file.read(call.contract.zone, points, text))
+  read(read_call(calendar_terms, accounts[0], accounts[1]), text)
 }
 
 // What's allowed of each point, when the accounts agree on the call's start and end.
