@@ -20,6 +20,12 @@ pub data Group {
   links: List<(Size, Size)>?,
 }
 
+// The points that this one's value depends on, or none if there were too many to try.
+pub fn Group.linked_to(self, point: Size) -> List<Size>? {
+  links = try @links
+  links.filter(((from, _)) => from == point).map(((_, to)) => to)
+}
+
 pub fn find(disputes: Disputes, limit: Int = most_tried) -> List<Group> {
   var groups = List<Group>()
   for suspects in suspect_sets(disputes) {

@@ -1,8 +1,8 @@
-// The report that's printed.
+// Puts the findings about a call into words and tables.
 import printf
 import unicode
-import ./disputes { Concession, Disputes, Point }
-import ./interactions { Group }
+import ./disputes { Concession, Point }
+import ./findings { Findings, Flag, Values }
 import ./minutes { Span }
 import ./money { Money }
 import ./periods { Period, Status }
@@ -11,44 +11,25 @@ import ./quantities { show_length, show_money, show_parts, show_share, show_tick
 import ./settlement { Ruling, Settlement }
 import ./timeline { Side }
 
-pub fn write(call: PortCall, most_tried: Int = interactions.most_tried) -> Text {
-  found = Disputes(call)
-  reconcile(call, call, found, List.filled_by(found.points.size, index => index + 1), most_tried)
-}
+pub fn write(call: PortCall) -> Text { show_findings(findings.as_given(call)) }
 
-pub fn write_settled(
-  given: PortCall,
-  settlement: Settlement,
-  most_tried: Int = interactions.most_tried,
-) -> Text {
-  numbers = settlement.open.map(index => index + 1)
-  usual = reconcile(given, settlement.call, Disputes(settlement.call), numbers, most_tried)
+pub fn write_settled(given: PortCall, settlement: Settlement) -> Text {
+  usual = show_findings(findings.as_settled(given, settlement))
   "{section("Settlement", ruling_list(given, settlement))}\n{usual}"
 }
 
-// `given` is the call before any settlement, and `numbers` has the number that the reader knows
-// each point by.
-fn reconcile(
-  given: PortCall,
-  call: PortCall,
-  found: Disputes,
-  numbers: [Int],
-  most_tried: Int,
-) -> Text {
-  all_periods = periods.divide(call)
+fn show_findings(found: Findings) -> Text {
+  all_periods = periods.divide(found.call)
   agreed = all_periods.filter(period => period.is_agreed())
   disputed = all_periods.filter(period => not period.is_agreed())
-  groups = interactions.find(found, most_tried)
   var sections: List<Text> = [
-    summary(call) + without_event(given),
-    section("Agreed periods", agreed_table(call, agreed)),
-    section("Disputed periods", disputed_table(call, disputed, found.points, numbers)),
-    section("Points in dispute", point_list(call, found, numbers, groups)),
+    section("The two accounts", summary(found)),
+    section("Agreed periods", agreed_table(found.call, agreed)),
+    section("Disputed periods", disputed_table(found, disputed)),
+    section("Points in dispute", point_list(found)),
   ]
-  if not groups.is_empty() {
-    sections.push(
-      section("Points that affect each other", group_list(call, found, numbers, groups))
-    )
+  if not found.groups.is_empty() {
+    sections.push(section("Points that affect each other", group_list(found)))
   }
 
   sections.join("\n")
@@ -90,7 +71,8 @@ fn show_ruling(call: PortCall, ruling: Ruling) -> Text {
 
 fn row(label: Str, cell: fn(Side) -> Text) -> List<Text> { [label, cell(:owner), cell(:customer)] }
 
-fn summary(call: PortCall) -> Text {
+fn summary(found: Findings) -> Text {
+  call = found.call
   terms = call.contract
   allowed = terms.tariff.allowance
   rows = [
@@ -110,13 +92,13 @@ fn summary(call: PortCall) -> Text {
 
   gap = (call.charge(:owner) - call.charge(:customer)).abs()
   verdict = if gap == 0 { "the same" } else { "{amount(call, gap)} apart" }
-  section("The two accounts", "{unicode.format_table(rows, [])}\nThe two charges are {verdict}.\n")
-}
+  var text = "{unicode.format_table(rows, [])}\nThe two charges are {verdict}.\n"
+  if not found.causes_without_event.is_empty() {
+    causes = found.causes_without_event.join(", ")
+    text.add("Exceptions with no event: {printf.replace_control_chars(causes)}\n")
+  }
 
-fn without_event(given: PortCall) -> Text {
-  causes = given.causes_without_event()
-  if causes.is_empty() { return "" }
-  "Exceptions with no event: {printf.replace_control_chars(causes.join(", "))}\n"
+  text
 }
 
 fn show_spent(call: PortCall, side: Side) -> Text {
@@ -164,42 +146,38 @@ fn agreed_table(call: PortCall, agreed: [Period]) -> Text {
   period_table(period_headings, agreed.map(period => period_cells(call, period)))
 }
 
-fn disputed_table(call: PortCall, disputed: [Period], points: [Point], numbers: [Int]) -> Text {
+fn disputed_table(found: Findings, disputed: [Period]) -> Text {
   rows = disputed.map(period => {
-    var during = List<Size>(), issues = List<Text>()
-    for index, point in points {
-      if point.span.overlaps(period.span) { during.push(index) }
+    var during = List<Int>(), issues = List<Text>()
+    for open in found.points {
+      if open.point.span.overlaps(period.span) { during.push(open.number) }
     }
 
-    if not during.is_empty() { issues.push(name_points(during, numbers)) }
+    if not during.is_empty() { issues.push(name_points(during)) }
     if period.is_spent_on_one_side() { issues.push("whether the allowance is spent") }
-    period_cells(call, period) + [issues.join("; ")]
+    period_cells(found.call, period) + [issues.join("; ")]
   })
 
   period_table(period_headings + ["At issue"], rows)
 }
 
-// Names points as the reader knows them, as in "points 1, 2 and 5".
-fn name_points(indexes: [Size], numbers: [Int]) -> Text {
-  named = indexes.map(index => "{numbers[index]}")
+// As in "points 1, 2 and 5".
+fn name_points(numbers: [Int]) -> Text {
+  named = numbers.map(number => "{number}")
   if named is [only] { return "point {only}" }
   "points {named[..named.size - 1].join(", ")} and {named[named.size - 1]}"
 }
 
-fn point_list(call: PortCall, found: Disputes, numbers: [Int], groups: [Group]) -> Text {
+fn point_list(found: Findings) -> Text {
   if found.points.is_empty() { return "None.\n" }
-  singly: List<List<Size>> = List.filled_by(found.points.size, index => [index])
-  by_owner = found.price(:owner, singly)
-  by_customer = found.price(:customer, singly)
-
   var blocks: List<Text> = [
     "Each value is for conceding that point alone, with the rest of that side's account kept.\n",
   ]
-  for index, point in found.points {
-    var rows = evidence(call, point)
-    rows.append(concession_rows(call, by_owner[index], by_customer[index]))
-    if flag(groups, index, numbers) is some(warning) { rows.push(["DON'T ADD:", warning]) }
-    blocks.push("{numbers[index]}. {heading(call, point)}\n{indented(rows)}")
+  for open in found.points {
+    var rows = evidence(found.call, open.point)
+    rows.append(concession_rows(found.call, open.values))
+    if open.flag is some(flag) { rows.push(["DON'T ADD:", show_flag(flag)]) }
+    blocks.push("{open.number}. {heading(found.call, open.point)}\n{indented(rows)}")
   }
 
   blocks.join("\n")
@@ -239,14 +217,10 @@ fn evidence(call: PortCall, point: Point) -> List<List<Text>> {
   rows
 }
 
-fn concession_rows(
-  call: PortCall,
-  by_owner: Concession,
-  by_customer: Concession,
-) -> List<List<Text>> {
+fn concession_rows(call: PortCall, values: Values) -> List<List<Text>> {
   [
-    ["If the owner concedes:", show_concession(call, by_owner)],
-    ["If the customer concedes:", show_concession(call, by_customer)],
+    ["If the owner concedes:", show_concession(call, values.by_owner)],
+    ["If the customer concedes:", show_concession(call, values.by_customer)],
   ]
 }
 
@@ -257,30 +231,23 @@ fn show_concession(call: PortCall, concession: Concession) -> Text {
   "{amount(call, change.abs())} to the {gainer.name}, making it {show_charge(call, concession.after)}"
 }
 
-fn flag(groups: [Group], point: Size, numbers: [Int]) -> Text? {
-  at = try groups.find_where(group => group.points.has(point))
-  links = groups[at].links else return "its value may depend on other points in group {at + 1}"
-  others = links.filter(((from, _)) => from == point).map(((_, to)) => to)
-  "its value depends on {name_points(others, numbers)} (group {at + 1})"
+fn show_flag(flag: Flag) -> Text {
+  others = flag.depends_on else return "its value may depend on other points in group {flag.group}"
+  "its value depends on {name_points(others)} (group {flag.group})"
 }
 
-// A group is priced by running the clock again, and never from the values of its points.
-fn group_list(call: PortCall, found: Disputes, numbers: [Int], groups: [Group]) -> Text {
-  sets = groups.map(group => group.points)
-  by_owner = found.price(:owner, sets)
-  by_customer = found.price(:customer, sets)
-
+fn group_list(found: Findings) -> Text {
   var blocks: List<Text> = [
     "The separate values of these points must not be added up. Each figure here comes from\n"
       + "running the clock again, with the whole group conceded at once.\n",
   ]
-  for at, group in groups {
-    var title = "Group {at + 1}: {name_points(group.points, numbers)}"
-    if group.links is none {
+  for group in found.groups {
+    var title = "Group {group.number}: {name_points(group.points)}"
+    if not group.is_tried {
       title.add("\n   These may affect each other. They're too many to try every combination.")
     }
 
-    blocks.push("{title}\n{indented(concession_rows(call, by_owner[at], by_customer[at]))}")
+    blocks.push("{title}\n{indented(concession_rows(found.call, group.values))}")
   }
 
   blocks.join("\n")

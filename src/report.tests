@@ -1,5 +1,7 @@
 import random
 import ./calendar_model { Call }
+import ./disputes { Disputes }
+import ./interactions
 import ./model { read_call }
 import ./report_model { expected_report, expected_settlement, groups_of, without_layout }
 import ./settlement_model { GeneratedSettlement }
@@ -131,7 +133,7 @@ test "a set that's too large to try is flagged, and priced as a whole" (
   call = generated.read()
   groups = interactions.find(Disputes(call), limit)
   expected = expected_report(generated.as_given(), groups)
-  expect without_layout(write(call, most_tried: limit)) == expected
+  expect without_layout(show_findings(findings.as_given(call, most_tried: limit))) == expected
 }
 
 test "each flag names its own group, whether or not that was tried in full" {
@@ -143,7 +145,8 @@ test "each flag names its own group, whether or not that was tried in full" {
     "13:00 to 14:00 crane",
   ]
   customer = bare + stoppages.map(event => "2027-03-01 {event}\n").join("")
-  lines = without_layout(write(read_call(terms, bare, customer), most_tried: 2))
+  call = read_call(terms, bare, customer)
+  lines = without_layout(show_findings(findings.as_given(call, most_tried: 2)))
   expect lines.filter(line => line.starts_with("DON'T ADD") or line.starts_with("Group")) == [
     "DON'T ADD: its value depends on point 2 (group 1)",
     "DON'T ADD: its value depends on point 1 (group 1)",
@@ -214,7 +217,7 @@ fn rebroken(text: Str, edit rng: random.Rng) -> Text {
 }
 
 // The quoted lines are left out, since their numbers and comments differ.
-fn findings(report: Str) -> List<Text> {
+fn without_quotes(report: Str) -> List<Text> {
   without_layout(report).filter(line => not line.contains(", line "))
 }
 
@@ -223,7 +226,8 @@ test "no term or event is lost, however its lines are broken" (generated: Call, 
   contract = rebroken(generated.terms.text(), edit rng)
   owner = rebroken(generated.text(:owner), edit rng)
   customer = rebroken(generated.text(:customer), edit rng)
-  expect findings(write(read_call(contract, owner, customer))) == findings(write(generated.read()))
+  expect without_quotes(write(read_call(contract, owner, customer)))
+    == without_quotes(write(generated.read()))
 }
 
 fn settled_report(call: PortCall, text: Str) -> Text {
