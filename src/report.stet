@@ -37,8 +37,13 @@ fn show_findings(found: Findings) -> Text {
 
 fn section(title: Str, body: Str) -> Text { "{title}\n{"=".repeat(title.size)}\n{body}" }
 
+// The user's files mustn't send control characters to the terminal. `format_table` replaces those
+// in its cells, which is where the quoted lines and the periods' causes go. The currency and a
+// cause are also printed outside a table, and there they need this.
+fn printable(written: Str) -> Text { printf.replace_control_chars(written) }
+
 fn amount(call: PortCall, value: Money) -> Text {
-  "{printf.replace_control_chars(call.contract.currency)} {show_money(value)}"
+  "{printable(call.contract.currency)} {show_money(value)}"
 }
 
 fn show_charge(call: PortCall, charge: Money) -> Text {
@@ -95,7 +100,7 @@ fn summary(found: Findings) -> Text {
   var text = "{unicode.format_table(rows, [])}\nThe two charges are {verdict}.\n"
   if not found.causes_without_event.is_empty() {
     causes = found.causes_without_event.join(", ")
-    text.add("Exceptions with no event: {printf.replace_control_chars(causes)}\n")
+    text.add("Exceptions with no event: {printable(causes)}\n")
   }
 
   text
@@ -193,7 +198,7 @@ fn heading(call: PortCall, point: Point) -> Text {
     :waiting => "The {side} says that the clock hadn't started"
     :completed => "The {side} says that loading was over"
     :work => "Only the {side} records work"
-    :cause(name) => "Only the {side} records {printf.replace_control_chars(name)}"
+    :cause(name) => "Only the {side} records {printable(name)}"
   }
 
   "{subject}, {show_with_length(call, point.span)}"

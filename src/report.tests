@@ -73,6 +73,14 @@ test "a quoted line can't send control characters to the terminal" {
   expect not with_stoppages("2027-03-01 02:00 to 03:00 crane # \u{1b}[2J").contains("\u{1b}")
 }
 
+test "the currency and a disputed cause can't send control characters to the terminal" {
+  contract = terms.replace("EUR", "E\u{1b}[2J").replace("crane", "c\u{1b}[2J")
+  call = read_call(contract, bare, bare + "2027-03-01 02:00 to 03:00 c\u{1b}[2J")
+  text = write(call) + settled_report(call, "split: 1")
+  expect text.contains("are E\u{fffd}[2J 100.00 apart") and text.contains("records c\u{fffd}[2j")
+  expect not text.contains("\u{1b}")
+}
+
 test "a cause that has no event can't send control characters to the terminal" {
   text = write(read_call(terms + "\nexception: a\u{1b}[2J, 0%, always", bare, bare))
   expect text.contains("no event: crane, strike, a") and not text.contains("\u{1b}")
