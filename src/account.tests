@@ -1,17 +1,9 @@
 import ./contract
+import ./samples { account_from, contract_with }
 
 fn read_with_rain(text: Str) -> Account {
-  terms = contract.read("""
-    currency: USD
-    allowance: 1h
-    demurrage: 1 per day
-    turn time: 1h
-    exception: heavy rain, 0%, always
-    """)
-  read(terms, text)
+  read(contract.read(contract_with("turn time: 1h\nexception: heavy rain, 0%, always")), text)
 }
-
-const least = "1970-01-01 08:00 notice\n1970-01-03 00:00 completed\n"
 
 test "events may come in any order, and the notice starts the clock" {
   found = read_with_rain("""
@@ -54,7 +46,8 @@ test "a line that can't be understood is refused, with its number" {
     "1970-01-02 10:00 to 1970-01-03 00:01 work",
     "1970-01-04 00:00 completed",
   )
-  expect read_with_rain(least + line) fails Invalid { line_number: 3, .. }
+  text = account_from("1970-01-01 08:00", "1970-01-03 00:00") + line
+  expect read_with_rain(text) fails Invalid { line_number: 3, .. }
 }
 
 // There are few hours, so that lines often share one.
@@ -96,12 +89,7 @@ test "notices have to share a minute, even if they'd start the clock together" (
   first: Hour,
   others: List<Hour>,
 ) {
-  terms = contract.read("""
-    currency: USD
-    allowance: 1h
-    demurrage: 1 per day
-    office hours: Mon-Sun 08:00 to 17:00
-    """)
+  terms = contract.read(contract_with("office hours: Mon-Sun 08:00 to 17:00"))
   notices = ([first] + others).map(minute => "1970-01-01 00:0{minute} notice\n").join("")
   text = "1970-01-02 00:00 completed\n{notices}"
   if others.find_where(minute => minute != first) is some(index) {

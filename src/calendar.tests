@@ -1,6 +1,6 @@
 import ./lines { Invalid }
 import ./local_time { read_date }
-import ./model { read_call }
+import ./samples { account_from, contract_with, read_call }
 
 fn occurrences(times: Str, date: Str) -> List<Text> {
   paris = PortZone.named("Europe/Paris")
@@ -57,17 +57,15 @@ test "malformed weekly times are refused" {
 }
 
 test "a holiday that falls on a weekend is taken off once, and not while it's used" {
-  terms = """
-    currency: X
-    allowance: 100h
-    demurrage: 24 per day
+  more = """
     despatch: 24 per day
     exception: weekend, 0%, until spent, unless used
     exception: holiday, 0%, until spent, unless used
     weekly: weekend, Sat 12:00 to Mon 08:00
     holiday: 2027-03-08
     """
-  idle = "2027-03-06 00:00 notice\n2027-03-10 00:00 completed\n"
+  terms = contract_with(more, allowance: "100h", demurrage: "24")
+  idle = account_from("2027-03-06 00:00", "2027-03-10 00:00")
   call = read_call(terms, idle + "2027-03-08 06:00 to 09:00 work", idle)
   expect call.charge(:customer) == 12 + 24 - 100
   expect call.charge(:owner) == 12 + 3 + 24 - 100

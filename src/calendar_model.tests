@@ -2,8 +2,9 @@
 // of the clocks. The slow model of them uses none of the real calendar, time zones or clock.
 import time
 import ./disputes { Point }
-import ./model { Quarters, When, links_among, name_of, read_call }
+import ./model { Quarters, When, links_among, name_of }
 import ./port_call { PortCall }
+import ./samples { read_call }
 import ./timeline { Side }
 
 // Hours and minutes are counted from the midnight that starts a Friday at the port. Events fall on

@@ -1,13 +1,11 @@
 import ./counting { full }
 import ./lines { Invalid }
-import ./model { read_call }
 import ./port_call { PortCall }
-
-const least = "currency: USD\nallowance: 72h\ndemurrage: 24,000 per day\n"
+import ./samples { account_from, contract_with, read_call }
 
 test "every term is read" {
   contract = read(
-    least + """
+    contract_with(allowance: "72h") + """
       Despatch: 12,000 per day  # half of demurrage
       zone: Europe/Amsterdam
       turn time: 6h
@@ -39,7 +37,7 @@ test "every term is read" {
 
 test "a missing or repeated term is refused" {
   expect read("currency: USD\nallowance: 72h") fails invalid("there's no 'demurrage:' line")
-  expect read(least + "allowance: 2h") fails Invalid {
+  expect read(contract_with("allowance: 2h")) fails Invalid {
     message: "'allowance' is given twice",
     line_number: 4,
   }
@@ -62,21 +60,21 @@ test "a line that can't be understood is refused, with its number" {
     "weekly: Sat 12:00 to Mon 08:00",
     "holiday: Easter",
   )
-  expect read(least + line) fails Invalid { line_number: 4, .. }
+  expect read(contract_with(line)) fails Invalid { line_number: 4, .. }
 }
 
 test "a cause in the calendar needs its exception" {
-  expect read(least + "holiday: 2027-03-29") fails invalid(
+  expect read(contract_with("holiday: 2027-03-29")) fails invalid(
     "there's no 'exception:' line for 'holiday'"
   )
-  expect read(least + "weekly: sunday, Sun 00:00 to 24:00") fails invalid(
+  expect read(contract_with("weekly: sunday, Sun 00:00 to 24:00")) fails invalid(
     "there's no 'exception:' line for 'sunday'"
   )
 }
 
 fn start_after(date: Str, time_of_day: Str) -> Text {
   contract = read(
-    least + """
+    contract_with() + """
       turn time: 6h
       office hours: Mon-Fri 08:00 to 17:00
       office hours: Sat 08:00 to 12:00
@@ -96,18 +94,13 @@ test "a notice outside office hours takes effect when the office next opens" {
 }
 
 fn at_11_000_per_day(cargo: Str, account: Str) -> PortCall {
-  terms = """
-    currency: USD
-    allowance: {cargo} at 11,000 per day
-    demurrage: 24,000 per day
-    exception: rain, 0%, until spent
-    """
+  terms = contract_with("exception: rain, 0%, until spent", allowance: "{cargo} at 11,000 per day")
   read_call(terms, account, account)
 }
 
 test "a charge is rounded once, though the allowance isn't a round time" {
   // Four days less 30/11 is 14/11 of a day, which costs 30,545.4545...
-  call = at_11_000_per_day("30,000", "2027-03-01 00:00 notice\n2027-03-05 00:00 completed")
+  call = at_11_000_per_day("30,000", account_from("2027-03-01 00:00", "2027-03-05 00:00"))
   expect call.charge(:owner) == 30_545.45
 }
 

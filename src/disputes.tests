@@ -1,32 +1,36 @@
 import ./calendar_model { Call, conceding }
-import ./model { Story, Terms, call_of, diary_after, horizon, name_of, read_call }
+import ./model { Story, Terms, call_of, diary_after, horizon, name_of }
+import ./samples { account_from, contract_with, day_with, read_call }
 
-fn points_between(owner: Str, customer: Str) -> List<(Side, Int, Int)> {
-  terms = "currency: X\nallowance: 1h\ndemurrage: 1 per day\nexception: rain, 0%, always"
-  ends = "1970-01-01 00:00 notice\n1970-01-02 00:00 completed\n"
-  rain_lines = [owner, customer].map(
-    times => times.split(',').map(span => "1970-01-01 {span} rain").join("\n")
+// Each side's showers are written as "10:00 to 12:00". Each point is given as its side and hours.
+fn points_between(owner: [Text], customer: [Text]) -> List<(Side, Int, Int)> {
+  call = read_call(
+    contract_with("exception: rain, 0%, always"),
+    day_with(owner.map(times => "{times} rain")),
+    day_with(customer.map(times => "{times} rain")),
   )
-  points = Disputes(read_call(terms, ends + rain_lines[0], ends + rain_lines[1])).points
-  points.map(point => (point.asserted_by, point.span.start / 60, point.span.end / 60))
+  midnight = call.owner.notice
+  Disputes(call).points.map(point => {
+    (point.asserted_by, (point.span.start - midnight) / 60, (point.span.end - midnight) / 60)
+  })
 }
 
 test "each disputed end of an event is its own point" {
-  expect points_between("10:00 to 12:00", "09:00 to 13:00")
+  expect points_between(["10:00 to 12:00"], ["09:00 to 13:00"])
     == [(:customer, 9, 10), (:customer, 12, 13)]
-  expect points_between("10:00 to 11:00", "11:00 to 12:00")
+  expect points_between(["10:00 to 11:00"], ["11:00 to 12:00"])
     == [(:owner, 10, 11), (:customer, 11, 12)]
 }
 
 test "how an event is divided among lines is no dispute" {
-  expect points_between("10:00 to 14:00", "12:00 to 14:00,10:00 to 12:00,11:00 to 13:00").is_empty()
+  divided: List<Text> = ["12:00 to 14:00", "10:00 to 12:00", "11:00 to 13:00"]
+  expect points_between(["10:00 to 14:00"], divided).is_empty()
 }
 
 test "points that start together have the owner's first, and then go by name" {
   causes = ["éclair", "Rain", "mist", "zephyr"]
-  terms = "currency: X\nallowance: 1h\ndemurrage: 1 per day\n"
-    + causes.map(cause => "exception: {cause}, 0%, always\n").join("")
-  owner = "1970-01-01 01:00 notice\n1970-01-01 09:00 completed\n1970-01-01 01:00 to 02:00 work"
+  terms = contract_with(causes.map(cause => "exception: {cause}, 0%, always\n").join(""))
+  owner = account_from("1970-01-01 01:00", "1970-01-01 09:00") + "1970-01-01 01:00 to 02:00 work"
   var customer = causes.map(cause => "1970-01-01 01:00 to 02:00 {cause}")
   customer.append(["1970-01-01 02:00 notice", "1970-01-01 09:00 completed"])
   if each(false, true) { customer.reverse() }
@@ -37,20 +41,17 @@ test "points that start together have the owner's first, and then go by name" {
 }
 
 test "a weekend that one side records is no dispute, even outside the call" {
-  terms = """
-    currency: X
-    allowance: 1h
-    demurrage: 1 per day
+  terms = contract_with("""
     exception: weekend, 0%, until spent
     weekly: weekend, Sat 12:00 to Mon 08:00
-    """
-  ends = "2027-03-02 00:00 notice\n2027-03-12 00:00 completed\n"
+    """)
+  owner = account_from("2027-03-02 00:00", "2027-03-12 00:00")
   weekend = each(
     "2027-02-27 12:00 to 2027-03-01 08:00 weekend",
     "2027-03-06 12:00 to 2027-03-08 08:00 weekend",
     "2027-03-13 12:00 to 2027-03-15 08:00 weekend",
   )
-  expect Disputes(read_call(terms, ends, ends + weekend)).points.is_empty()
+  expect Disputes(read_call(terms, owner, owner + weekend)).points.is_empty()
 }
 
 test "every difference is in exactly one point" (terms: Terms, owner: Story, customer: Story) {

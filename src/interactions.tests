@@ -1,24 +1,24 @@
 import ./calendar_model { Call }
-import ./model { Story, Terms, call_of, diary_after, links_among, read_call }
+import ./model { Story, Terms, call_of, diary_after, links_among }
+import ./samples { contract_with, day_with, read_call }
 
-// Each event is written as "10:00 to 12:00 rain", on the one day of the call.
-fn groups_for(allowance: Str, owner: [Str], customer: [Str]) -> List<List<Size>> {
-  terms = """
-    currency: X
-    allowance: {allowance}
-    demurrage: 1000 per day
-    exception: rain, 0%, until spent
-    exception: crane, 0%, always
-    exception: strike, 0%, always
-    exception: fog, 0%, always
-    exception: storm, 50%, once spent
-    """
-  find(Disputes(read_call(terms, day_of(owner), day_of(customer)))).map(group => group.points)
+const exceptions = """
+  exception: rain, 0%, until spent
+  exception: crane, 0%, always
+  exception: strike, 0%, always
+  exception: fog, 0%, always
+  exception: storm, 50%, once spent
+  """
+
+// The call lasts for twenty hours.
+fn groups_under(terms: Str, owner: [Text], customer: [Text]) -> List<List<Size>> {
+  call =
+    read_call(terms, day_with(owner, completed: "20:00"), day_with(customer, completed: "20:00"))
+  find(Disputes(call)).map(group => group.points)
 }
 
-fn day_of(events: [Str]) -> Text {
-  lines = events.map(event => "1970-01-01 {event}\n").join("")
-  "1970-01-01 00:00 notice\n1970-01-01 20:00 completed\n{lines}"
+fn groups_for(allowance: Str, owner: [Text], customer: [Text]) -> List<List<Size>> {
+  groups_under(contract_with(exceptions, allowance, demurrage: "1000"), owner, customer)
 }
 
 test "separate stoppages don't affect each other, though each is rounded" {
@@ -30,17 +30,17 @@ test "stoppages that overlap affect each other" {
 }
 
 test "three stoppages at once are flagged, though no pair shows it from the customer's account" {
-  customer = ["01:00 to 02:00 crane", "01:00 to 02:00 strike", "01:00 to 02:00 fog"]
+  customer: List<Text> = ["01:00 to 02:00 crane", "01:00 to 02:00 strike", "01:00 to 02:00 fog"]
   expect groups_for("5h", [], customer) == [[0, 1, 2]]
 }
 
 test "an early point decides whether later rain falls on demurrage" {
-  customer = ["01:00 to 03:00 crane", "06:00 to 08:00 rain", "15:00 to 16:00 crane"]
+  customer: List<Text> = ["01:00 to 03:00 crane", "06:00 to 08:00 rain", "15:00 to 16:00 crane"]
   expect groups_for("5h", [], customer) == [[0, 1]]
 }
 
 test "an early point decides whether a later storm falls on demurrage" {
-  customer = ["01:00 to 03:00 crane", "06:00 to 08:00 storm", "15:00 to 16:00 storm"]
+  customer: List<Text> = ["01:00 to 03:00 crane", "06:00 to 08:00 storm", "15:00 to 16:00 storm"]
   expect groups_for("5h", [], customer) == [[0, 1]]
 }
 
@@ -62,23 +62,20 @@ test "storms that are sure to fall on laytime don't make a set too large to try"
     customer.push("{hour.zero_pad(2)}:30 to {(hour + 1).zero_pad(2)}:00 storm")
   }
 
-  expect groups_for("19h", [], customer.map(event => event[..])) == [[15, 16]]
+  expect groups_for("19h", [], customer) == [[15, 16]]
 }
 
 // Conceding the swell leaves half a minute of the allowance, which the next minute overshoots. The
 // crane decides whether the allowance is spent at all, though the fastest clock never passes it.
 test "points are flagged if only a slower clock can pass the allowance" {
-  terms = """
-    currency: X
-    allowance: 1h
-    demurrage: 1440 per day
+  more = """
     exception: swell, 50%, always
     exception: crane, 0%, always
     exception: strike, 0%, once spent
     """
-  owner = day_of(["01:00 to 20:00 strike"])
-  customer = day_of(["01:00 to 20:00 strike", "00:00 to 00:01 swell", "00:30 to 20:00 crane"])
-  expect find(Disputes(read_call(terms, owner, customer))).map(group => group.points) == [[0, 1]]
+  strike = "01:00 to 20:00 strike"
+  customer: List<Text> = [strike, "00:00 to 00:01 swell", "00:30 to 20:00 crane"]
+  expect groups_under(contract_with(more, demurrage: "1440"), [strike], customer) == [[0, 1]]
 }
 
 test "two points can't both wipe out the same demurrage" {

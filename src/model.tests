@@ -1,9 +1,8 @@
 // Generated port calls, and a slow model of the clock that shares no code with the real one.
-import ./account
-import ./contract
 import ./counting { Fact }
 import ./disputes { Point }
 import ./port_call { PortCall }
+import ./samples { read_call }
 
 // A generated call takes place in the first hour of 1970, so that its events often overlap.
 pub const horizon = 60
@@ -66,15 +65,6 @@ fn Story.text(self) -> Text {
 
 pub fn call_of(terms: Terms, owner: Story, customer: Story) -> PortCall {
   read_call(terms.text(), owner.text(), customer.text())
-}
-
-pub fn read_call(contract_text: Str, owner: Str, customer: Str) -> PortCall {
-  terms = contract.read(contract_text)
-  PortCall {
-    contract: terms,
-    owner: account.read(terms, owner),
-    customer: account.read(terms, customer),
-  }
 }
 
 // For each minute, the names of all that the story says of it.

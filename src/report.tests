@@ -2,27 +2,21 @@ import random
 import ./calendar_model { Call }
 import ./disputes { Disputes }
 import ./interactions
-import ./model { read_call }
 import ./report_model { expected_report, expected_settlement, groups_of, without_layout }
+import ./samples { contract_with, crane_and_strike, day_with, read_call, too_many_stoppages }
 import ./settlement_model { GeneratedSettlement }
-
-const terms = """
-  currency: EUR
-  allowance: 1h
-  demurrage: 2400 per day
-  exception: crane, 0%, always
-  exception: strike, 0%, always
-  """
-
-const bare = "2027-03-01 00:00 notice\n2027-03-01 23:00 completed\n"
 
 const nothing_in_dispute =
   "Disputed periods\n================\nNone.\n\nPoints in dispute\n=================\nNone.\n"
 
-fn with_stoppages(stoppages: Str) -> Text { write(read_call(terms, bare, bare + stoppages)) }
+// Only the customer records the stoppages. An hour on demurrage costs EUR 100.
+fn call_with(stoppages: [Text]) -> PortCall {
+  terms = contract_with(crane_and_strike, demurrage: "2400", currency: "EUR")
+  read_call(terms, day_with([]), day_with(stoppages))
+}
 
 test "points that overlap are flagged and priced together, and their sum appears nowhere" {
-  text = with_stoppages("2027-03-01 02:00 to 05:00 crane\n2027-03-01 03:00 to 07:00 strike")
+  text = write(call_with(["02:00 to 05:00 crane", "03:00 to 07:00 strike"]))
   expect text.contains("EUR 300.00 to the customer") and text.contains("EUR 400.00 to the customer")
   expect text.contains("DON'T ADD:                 its value depends on point 2 (group 1)\n")
   expect text.contains("DON'T ADD:                 its value depends on point 1 (group 1)\n")
@@ -36,53 +30,44 @@ test "points that overlap are flagged and priced together, and their sum appears
 }
 
 test "points that stand alone aren't flagged" {
-  text = with_stoppages("2027-03-01 02:00 to 03:00 crane\n2027-03-01 03:00 to 07:00 strike")
+  text = write(call_with(["02:00 to 03:00 crane", "03:00 to 07:00 strike"]))
   expect not text.contains("DON'T ADD") and not text.contains("Group")
 }
 
 test "every point is flagged in a set that's too large to try" {
-  var stoppages = "2027-03-01 02:00 to 20:00 strike\n"
-  for hour in 0..interactions.most_tried {
-    stoppages.add("2027-03-01 {(hour + 3).zero_pad(2)}:00 to {(hour + 3).zero_pad(2)}:30 crane\n")
-  }
-
-  text = with_stoppages(stoppages)
+  text = write(call_with(too_many_stoppages()))
   expect text.count("may depend on other points in group 1") == interactions.most_tried + 1
   expect text.contains("They're too many to try every combination.")
 }
 
 // The swell leaves half a minute of the allowance, so the strike's first minute counts in full.
 test "conceding a stoppage can gain the owner part of a minute" {
-  contract = """
-    currency: EUR
-    allowance: 1h
-    demurrage: 1440 per day
-    exception: swell, 50%, always
-    exception: strike, 0%, once spent
-    """
-  owner = bare + "2027-03-01 01:00 to 23:00 strike\n"
+  exceptions = "exception: swell, 50%, always\nexception: strike, 0%, once spent"
+  contract = contract_with(exceptions, demurrage: "1440", currency: "EUR")
+  owner = day_with(["01:00 to 23:00 strike"])
   text = write(read_call(contract, owner, owner + "2027-03-01 00:00 to 00:01 swell"))
   expect text.contains("owner concedes:     EUR 0.50 to the owner, making it EUR 0.50 demurrage")
 }
 
 test "identical accounts have nothing in dispute" {
-  expect with_stoppages("").ends_with(nothing_in_dispute)
+  expect write(call_with([])).ends_with(nothing_in_dispute)
 }
 
 test "a quoted line can't send control characters to the terminal" {
-  expect not with_stoppages("2027-03-01 02:00 to 03:00 crane # \u{1b}[2J").contains("\u{1b}")
+  expect not write(call_with(["02:00 to 03:00 crane # \u{1b}[2J"])).contains("\u{1b}")
 }
 
 test "the currency and a disputed cause can't send control characters to the terminal" {
-  contract = terms.replace("EUR", "E\u{1b}[2J").replace("crane", "c\u{1b}[2J")
-  call = read_call(contract, bare, bare + "2027-03-01 02:00 to 03:00 c\u{1b}[2J")
+  contract = contract_with("exception: c\u{1b}[2J, 0%, always", currency: "E\u{1b}[2J")
+  call = read_call(contract, day_with([]), day_with(["02:00 to 03:00 c\u{1b}[2J"]))
   text = write(call) + settled_report(call, "split: 1")
-  expect text.contains("are E\u{fffd}[2J 100.00 apart") and text.contains("records c\u{fffd}[2j")
+  expect text.contains("are E\u{fffd}[2J 1,000.00 apart") and text.contains("records c\u{fffd}[2j")
   expect not text.contains("\u{1b}")
 }
 
 test "a cause that has no event can't send control characters to the terminal" {
-  text = write(read_call(terms + "\nexception: a\u{1b}[2J, 0%, always", bare, bare))
+  contract = contract_with("{crane_and_strike}exception: a\u{1b}[2J, 0%, always")
+  text = write(read_call(contract, day_with([]), day_with([])))
   expect text.contains("no event: crane, strike, a") and not text.contains("\u{1b}")
 }
 
@@ -93,7 +78,7 @@ test "each exception is listed once, in the contract's order, unless something h
   clauses: List<(Cause, Bool)>,
   sources: List<(Cause, Source)>,
 ) {
-  var contract = "currency: X\nallowance: 1h\ndemurrage: 1 per day\n", listed = List<Text>()
+  var contract = contract_with(), listed = List<Text>()
   for (cause, is_capital) in clauses {
     written = if is_capital { cause.name.upper_ascii() } else { Text(cause.name) }
     contract.add("exception: {written}, 100%, always\n")
@@ -101,7 +86,7 @@ test "each exception is listed once, in the contract's order, unless something h
   }
 
   // All of these fall outside the call.
-  var owner = Text(bare), customer = Text(bare)
+  var owner = day_with([]), customer = day_with([])
   for (cause, source) in sources {
     if not clauses.any(clause => clause.0 == cause) { continue }
     match source {
@@ -145,15 +130,13 @@ test "a set that's too large to try is flagged, and priced as a whole" (
 }
 
 test "each flag names its own group, whether or not that was tried in full" {
-  stoppages = [
+  call = call_with([
     "02:00 to 04:00 crane",
     "03:00 to 05:00 strike",
     "10:00 to 15:00 strike",
     "11:00 to 12:00 crane",
     "13:00 to 14:00 crane",
-  ]
-  customer = bare + stoppages.map(event => "2027-03-01 {event}\n").join("")
-  call = read_call(terms, bare, customer)
+  ])
   lines = without_layout(show_findings(findings.as_given(call, most_tried: 2)))
   expect lines.filter(line => line.starts_with("DON'T ADD") or line.starts_with("Group")) == [
     "DON'T ADD: its value depends on point 2 (group 1)",
@@ -315,12 +298,7 @@ test "settling every point leaves nothing in dispute" (
 }
 
 test "settled points don't count towards the most that are tried" {
-  var stoppages = "2027-03-01 02:00 to 20:00 strike\n"
-  for hour in 0..interactions.most_tried {
-    stoppages.add("2027-03-01 {(hour + 3).zero_pad(2)}:00 to {(hour + 3).zero_pad(2)}:30 crane\n")
-  }
-
-  text = settled_report(read_call(terms, bare, bare + stoppages), "split: 2")
+  text = settled_report(call_with(too_many_stoppages()), "split: 2")
   expect text.count("its value depends on point 1 (group 1)") == interactions.most_tried - 1
   expect text.contains("Group 1: points 1, 3, 4, ") and not text.contains("may ")
 }

@@ -1,11 +1,9 @@
 import ./disputes { Disputes }
-import ./model { Story, Terms, Time, call_of, horizon, name_of, read_call }
+import ./model { Story, Terms, Time, call_of, horizon, name_of }
+import ./samples { account_from, contract_with, read_call }
 import ./timeline { Side }
 
 const calendar_terms = """
-  currency: X
-  allowance: 0h
-  demurrage: 1440 per day
   turn time: 1h
   office hours: Mon-Fri 08:00 to 17:00
   exception: rain, 0%, always
@@ -13,16 +11,20 @@ const calendar_terms = """
   weekly: weekend, Sat 12:00 to Mon 08:00
   """
 
-// Each line is written from the day of the month on, in March 2027. The 1st is a Monday.
-fn settled_by(text: Str, owner: [Str], customer: [Str]) -> Settlement {
-  accounts = [owner, customer].map(events => events.map(event => "2027-03-{event}\n").join(""))
-  read(read_call(calendar_terms, accounts[0], accounts[1]), text)
+fn settled_by(text: Str, owner: Str, customer: Str) -> Settlement {
+  terms = contract_with(calendar_terms, allowance: "0h", demurrage: "1440")
+  read(read_call(terms, owner, customer), text)
 }
 
-// What's allowed of each point, when the accounts agree on the call's start and end.
-fn allowed_by(text: Str, owner: List<Str>, customer: List<Str>) -> List<Text> {
-  ends: List<Str> = ["02 08:00 notice", "04 00:00 completed"]
-  settlement = settled_by(text, ends + owner, ends + customer)
+// What's allowed of each point, when the accounts agree on the call's start and end. Each event is
+// written from the day of the month on, in March 2027. The 1st is a Monday.
+fn allowed_by(text: Str, owner: [Str], customer: [Str]) -> List<Text> {
+  accounts = [owner, customer].map(events => {
+    account_from("2027-03-02 08:00", "2027-03-04 00:00")
+      + events.map(event => "2027-03-{event}\n").join("")
+  })
+
+  settlement = settled_by(text, accounts[0], accounts[1])
   zone = settlement.call.contract.zone
   settlement.rulings.map(ruling => Text(zone.show_span(ruling.allowed).trim_prefix("2027-03-")))
 }
@@ -51,8 +53,8 @@ test "the calendar decides which part is allowed, even outside the call" {
 test "a settled start isn't moved again, even if it comes before that side's notice" {
   settlement = settled_by(
     "split: notice",
-    ["02 15:00 notice", "04 00:00 completed"],
-    ["03 09:00 notice", "04 00:00 completed"],
+    account_from("2027-03-02 15:00", "2027-03-04 00:00"),
+    account_from("2027-03-03 09:00", "2027-03-04 00:00"),
   )
   side = each(Side.all)
   expect settlement.call.contract.zone.show(settlement.call.account(side).clock_start())
@@ -63,8 +65,8 @@ test "a settled start isn't moved again, even if it comes before that side's not
 test "nothing counts if the settled completion comes before the settled start" {
   settlement = settled_by(
     "owner concedes: notice\ncustomer concedes: completed",
-    ["02 08:00 notice", "02 12:00 completed"],
-    ["03 08:00 notice", "03 09:00 to 12:00 work", "03 12:00 completed"],
+    account_from("2027-03-02 08:00", "2027-03-02 12:00"),
+    account_from("2027-03-03 08:00", "2027-03-03 12:00") + "2027-03-03 09:00 to 12:00 work",
   )
   expect settlement.call.charge(each(Side.all)) == 0
   expect settlement.open == [2]

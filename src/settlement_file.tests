@@ -1,17 +1,14 @@
 import ./disputes { Disputes }
 import ./lines { Invalid }
-import ./model { read_call }
+import ./samples { contract_with, read_call }
 
 // The points are 1 notice, 2 work, 3 rain (the owner's), 4 rain, 5 `cause` and 6 completed.
 fn read_with(cause: Str, text: Str) -> List<Decision?> {
-  terms = """
-    currency: X
-    allowance: 1h
-    demurrage: 1 per day
+  terms = contract_with("""
     exception: rain, 0%, always
     exception: fog, 0%, always
     exception: {cause}, 0%, always
-    """
+    """)
   owner = """
     1970-01-01 01:00 notice
     1970-01-01 03:00 to 04:00 work
