@@ -1,7 +1,10 @@
-import ./disputes { Disputes }
+import ./calendar_model { Call }
+import ./interactions
 import ./model { Story, Terms, Time, call_of, horizon, name_of }
+import ./report { nothing_in_dispute, settled_report, write }
+import ./report_model { without_layout }
 import ./samples { account_from, contract_with, read_call }
-import ./timeline { Side }
+import ./settlement_model { GeneratedSettlement }
 
 const calendar_terms = """
   turn time: 1h
@@ -70,6 +73,35 @@ test "nothing counts if the settled completion comes before the settled start" {
   )
   expect settlement.call.charge(each(Side.all)) == 0
   expect settlement.open == [2]
+}
+
+test "conceding just one point or group gets the figure that was offered" (
+  generated: Call,
+  side: Side,
+) {
+  call = generated.read()
+  found = Disputes(call)
+  singly: List<List<Size>> = List.filled_by(found.points.size, index => [index])
+  sets = singly + interactions.find(found).map(group => group.points)
+  label = "If the {side.name} concedes: "
+  offered =
+    without_layout(write(call)).filter_map(line => line.strip_prefix(label).map(rest => Text(rest)))
+  expect offered.size == sets.size
+  for at, conceded in sets {
+    text = "{side.name} concedes: {conceded.map(index => "{index + 1}").join(", ")}"
+    lines = without_layout(settled_report(call, text))
+    expect lines.has("{side.title}'s charge: {offered[at]}")
+    expect lines.has("{side.other().title}'s charge: no change")
+  }
+}
+
+test "settling every point leaves nothing in dispute" (
+  generated: Call,
+  settlement: GeneratedSettlement,
+) {
+  (text, _) = GeneratedSettlement { ..settlement, the_rest: none }.written_for(generated)
+  printed = settled_report(generated.read(), "{text}\nsplit: the rest")
+  expect printed.contains("The two charges are the same.") and printed.ends_with(nothing_in_dispute)
 }
 
 type Move = leave | concede(Side) | halve | cut(Time)
