@@ -1,5 +1,8 @@
-import ./calendar_model { Call, conceding }
-import ./model { Story, Terms, call_of, diary_after, horizon, name_of }
+import ./models/common { name_of }
+import ./models/long_call { LongCall, conceding }
+import ./models/short_call {
+  ShortAccount, ShortTerms, diary_after, horizon_minutes, read_short_call,
+}
 import ./samples { account_from, contract_with, day_with, read_call }
 
 // Each side's showers are written as "10:00 to 12:00". Each point is given as its side and hours.
@@ -54,11 +57,15 @@ test "a weekend that one side records is no dispute, even outside the call" {
   expect Disputes(read_call(terms, owner, owner + weekend)).points.is_empty()
 }
 
-test "every difference is in exactly one point" (terms: Terms, owner: Story, customer: Story) {
-  points = Disputes(call_of(terms, owner, customer)).points
+test "every difference is in exactly one point" (
+  terms: ShortTerms,
+  owner: ShortAccount,
+  customer: ShortAccount,
+) {
+  points = Disputes(read_short_call(terms, owner, customer)).points
   owner_says = owner.diary(terms)
   customer_says = customer.diary(terms)
-  for minute in 0..horizon {
+  for minute in 0..horizon_minutes {
     found = points.filter(point => point.span.covers(minute)).map(point => name_of(point.fact))
     only_owner = owner_says[minute].difference(customer_says[minute])
     only_customer = customer_says[minute].difference(owner_says[minute])
@@ -67,12 +74,12 @@ test "every difference is in exactly one point" (terms: Terms, owner: Story, cus
 }
 
 test "a concession is worth what the model says" (
-  terms: Terms,
-  owner: Story,
-  customer: Story,
+  terms: ShortTerms,
+  owner: ShortAccount,
+  customer: ShortAccount,
   side: Side,
 ) {
-  disputes = Disputes(call_of(terms, owner, customer))
+  disputes = Disputes(read_short_call(terms, owner, customer))
   own = (if side is :owner { owner } else { customer }).diary(terms)
   other = (if side is :owner { customer } else { owner }).diary(terms)
   indexes: List<Size> = List.filled_by(disputes.points.size, index => index)
@@ -90,13 +97,13 @@ test "a concession is worth what the model says" (
   expect priced[sets.size - 1].after.units == terms.cents(other)
 }
 
-test "the points are the model's, under a calendar" (generated: Call) {
+test "the points are the model's, under a calendar" (generated: LongCall) {
   found = Disputes(generated.read()).points.map(point => generated.difference_at(point))
   expect found == generated.differences()
 }
 
 test "a concession is worth what the model says, under a calendar" (
-  generated: Call,
+  generated: LongCall,
   side: Side,
   chosen: u8,
 ) {

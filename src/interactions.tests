@@ -1,5 +1,6 @@
-import ./calendar_model { Call }
-import ./model { Story, Terms, call_of, diary_after, links_among }
+import ./models/common { Quarters }
+import ./models/long_call { LongCall }
+import ./models/short_call { ShortAccount, ShortEvent, ShortTerms, read_short_call, short_links }
 import ./samples { contract_with, day_with, read_call }
 
 const exceptions = """
@@ -82,30 +83,14 @@ test "two points can't both wipe out the same demurrage" {
   expect groups_for("19h", [], ["01:00 to 02:00 crane", "03:00 to 04:00 crane"]) == [[0, 1]]
 }
 
-// Runs every trial of who wins the points on the model.
-fn model_links(terms: Terms, owner: Story, customer: Story, points: [Point]) -> List<(Size, Size)> {
-  own = owner.diary(terms)
-  other = customer.diary(terms)
-  cents = List.filled_by(1 << points.size, choice => {
-    var conceded = List<Point>()
-    for bit, point in points {
-      if ((choice >> bit) & 1) == 1 { conceded.push(point) }
-    }
-
-    terms.cents(diary_after(own, other, conceded))
-  })
-
-  links_among(points.size, cents)
-}
-
 // The accounts share most events, and differ in up to three, which keeps the model's search short.
 test "the flags are the model's, and a set that's too large to try misses none" (
-  terms: Terms,
-  shared: Story,
-  notice_delay: model.Quarters,
-  lasted_less: model.Quarters,
-  owner_only: model.Event?,
-  customer_only: (model.Event?, model.Event?),
+  terms: ShortTerms,
+  shared: ShortAccount,
+  notice_delay: Quarters,
+  lasted_less: Quarters,
+  owner_only: ShortEvent?,
+  customer_only: (ShortEvent?, ShortEvent?),
 ) {
   var owner = copy shared, customer = copy shared
   customer.notice = min(shared.notice + notice_delay, 23)
@@ -114,11 +99,11 @@ test "the flags are the model's, and a set that's too large to try misses none" 
   if customer_only.0 is some(event) { customer.events.push(event) }
   if customer_only.1 is some(event) { customer.events.push(event) }
 
-  disputes = Disputes(call_of(terms, owner, customer))
-  expect_links(disputes, model_links(terms, owner, customer, disputes.points))
+  disputes = Disputes(read_short_call(terms, owner, customer))
+  expect_links(disputes, short_links(terms, owner, customer, disputes.points))
 }
 
-test "the flags are the model's, under a calendar" (generated: Call) {
+test "the flags are the model's, under a calendar" (generated: LongCall) {
   expect_links(Disputes(generated.read()), generated.as_given().links())
 }
 

@@ -1,13 +1,13 @@
 // How a file's lines are broken, commented and ordered changes nothing that's found or charged.
 import random
-import ./calendar_model { Call }
+import ./models/long_call { LongCall }
+import ./models/long_report { without_layout }
+import ./models/long_settlement { GeneratedSettlement }
 import ./report { nothing_in_dispute, settled_report, write }
-import ./report_model { without_layout }
 import ./samples { read_call }
-import ./settlement_model { GeneratedSettlement }
 
 // The owner's account, with its lines shuffled, and some of them split, repeated or commented on.
-fn retold(generated: Call, seed: u64) -> Text {
+fn retold(generated: LongCall, seed: u64) -> Text {
   var rng = random.new(seed), lines = List<Text>()
   for index, entry in generated.entries(:owner) {
     is_lasting = entry.name is not "waiting" | "completed"
@@ -28,7 +28,7 @@ fn retold(generated: Call, seed: u64) -> Text {
 }
 
 test "the same events, however they're written, leave nothing in dispute" (
-  generated: Call,
+  generated: LongCall,
   seed: u64,
 ) {
   contract = generated.terms.text()
@@ -69,7 +69,7 @@ fn without_quotes(printed: Str) -> List<Text> {
   without_layout(printed).filter(line => not line.contains(", line "))
 }
 
-test "no term or event is lost, however its lines are broken" (generated: Call, seed: u64) {
+test "no term or event is lost, however its lines are broken" (generated: LongCall, seed: u64) {
   var rng = random.new(seed)
   contract = rebroken(generated.terms.text(), edit rng)
   owner = rebroken(generated.text(:owner), edit rng)
@@ -96,7 +96,7 @@ fn settled_and_charged(printed: Str) -> List<Text> {
 }
 
 test "reordering any file's lines changes nothing that's settled or charged" (
-  generated: Call,
+  generated: LongCall,
   settlement: GeneratedSettlement,
   seed: u64,
 ) {

@@ -1,16 +1,16 @@
-import ./calendar_model { Call }
-import ./model { Story, Terms, call_of, horizon }
+import ./models/long_call { LongCall }
+import ./models/short_call { ShortAccount, ShortTerms, horizon_minutes, read_short_call }
 
 test "the periods and the charges match the model, minute by minute" (
-  terms: Terms,
-  owner: Story,
-  customer: Story,
+  terms: ShortTerms,
+  owner: ShortAccount,
+  customer: ShortAccount,
 ) {
-  call = call_of(terms, owner, customer)
+  call = read_short_call(terms, owner, customer)
   owner_adds = terms.quarters(owner.diary(terms))
   customer_adds = terms.quarters(customer.diary(terms))
   found = divide(call)
-  for minute in 0..horizon {
+  for minute in 0..horizon_minutes {
     covering = found.filter(period => period.span.covers(minute))
     if covering is [period] {
       expect period.owner.share() * 4 == owner_adds[minute] * full
@@ -29,14 +29,18 @@ test "the periods and the charges match the model, minute by minute" (
   expect call.charge(:customer).units == terms.cents(customer.diary(terms))
 }
 
-test "the order of an account's lines makes no difference" (terms: Terms, story: Story) {
-  call = call_of(terms, story, Story { ..story, events: story.events.reversed() + story.events })
+test "the order of an account's lines makes no difference" (terms: ShortTerms, told: ShortAccount) {
+  call = read_short_call(terms, told, ShortAccount {
+    ..told,
+    events: told.events.reversed() + told.events,
+  })
+
   expect divide(call).all(period => period.owner == period.customer)
   expect call.charge(:owner) == call.charge(:customer)
 }
 
 test "the periods and the charges match the model, across weekends and changes of the clocks" (
-  generated: Call,
+  generated: LongCall,
 ) {
   terms = generated.terms
   call = generated.read()

@@ -1,9 +1,9 @@
-import ./calendar_model { Call }
 import ./disputes { Disputes }
 import ./interactions
-import ./report_model { expected_report, expected_settlement, groups_of, without_layout }
+import ./models/long_call { LongCall }
+import ./models/long_report { expected_report, expected_settlement, groups_of, without_layout }
+import ./models/long_settlement { GeneratedSettlement }
 import ./samples { contract_with, crane_and_strike, day_with, read_call, too_many_stoppages }
-import ./settlement_model { GeneratedSettlement }
 
 pub const nothing_in_dispute =
   "Disputed periods\n================\nNone.\n\nPoints in dispute\n=================\nNone.\n"
@@ -21,18 +21,18 @@ fn call_with(stoppages: [Text]) -> PortCall {
 // ---- The whole report
 
 // Every line is compared, so a sum of values can't be printed anywhere.
-test "the whole report is the model's" (generated: Call) {
+test "the whole report is the model's" (generated: LongCall) {
   given = generated.as_given()
   expected = expected_report(given, groups_of(given.links()))
   expect without_layout(write(generated.read())) == expected
 }
 
 test "the whole report of a settlement is the model's" (
-  generated: Call,
+  generated: LongCall,
   settlement: GeneratedSettlement,
 ) {
   (text, outcomes) = settlement.written_for(generated)
-  settled = settlement_model.after(generated, outcomes)
+  settled = long_settlement.after(generated, outcomes)
   expected =
     expected_settlement(settled, outcomes) + expected_report(settled, groups_of(settled.links()))
   expect without_layout(settled_report(generated.read(), text)) == expected
@@ -81,7 +81,7 @@ test "every point is flagged in a set that's too large to try" {
 type SmallLimit = Int where 1 <= it <= 2
 
 test "a set that's too large to try is flagged, and priced as a whole" (
-  generated: Call,
+  generated: LongCall,
   limit: SmallLimit,
 ) {
   call = generated.read()

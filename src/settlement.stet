@@ -2,11 +2,11 @@
 part proofs/settlement
 
 import ./counting { Fact, count_alike, same_facts }
-import ./settlement_file { Decision, Way }
 import ./disputes { Disputes, Point, lists_differences }
 import ./minutes { Minute, Span, earliest, latest }
 import ./periods
 import ./port_call { PortCall }
+import ./settlement_file { Decision, Way }
 import ./timeline { Mark, Side, asserts }
 
 // Of the point's minutes, both accounts have its fact in just those that are allowed.

@@ -1,10 +1,13 @@
-import ./calendar_model { Call }
 import ./interactions
-import ./model { Story, Terms, Time, call_of, horizon, name_of }
+import ./models/common { name_of }
+import ./models/long_call { LongCall }
+import ./models/long_report { without_layout }
+import ./models/long_settlement { GeneratedSettlement }
+import ./models/short_call {
+  ShortAccount, ShortTerms, Time, horizon_minutes, read_short_call, settled_diaries,
+}
 import ./report { nothing_in_dispute, settled_report, write }
-import ./report_model { without_layout }
 import ./samples { account_from, contract_with, read_call }
-import ./settlement_model { GeneratedSettlement }
 
 const calendar_terms = """
   turn time: 1h
@@ -76,7 +79,7 @@ test "nothing counts if the settled completion comes before the settled start" {
 }
 
 test "conceding just one point or group gets the figure that was offered" (
-  generated: Call,
+  generated: LongCall,
   side: Side,
 ) {
   call = generated.read()
@@ -96,7 +99,7 @@ test "conceding just one point or group gets the figure that was offered" (
 }
 
 test "settling every point leaves nothing in dispute" (
-  generated: Call,
+  generated: LongCall,
   settlement: GeneratedSettlement,
 ) {
   (text, _) = GeneratedSettlement { ..settlement, the_rest: none }.written_for(generated)
@@ -123,51 +126,21 @@ fn decide(points: [Point], moves: Moves) -> List<Decision?> {
   })
 }
 
-// Settles the two diaries a minute at a time.
-fn model_diaries(
-  given: [List<Set<Text>>],
-  points: [Point],
-  decisions: [Decision?],
-) -> List<List<Set<Text>>> {
-  var diaries = copy given
-  for index, point in points {
-    decision = decisions[index] else continue
-    name = name_of(point.fact)
-    (start, end) = (point.span.start, point.span.end)
-    is_later = given.all(diary => diary[end].has(name))
-      and not (start > 0 and given.all(diary => diary[start - 1].has(name)))
-    for minute in start..end {
-      rank = if is_later { end - minute } else { minute - start + 1 }
-      is_allowed = match decision.way {
-        :concedes(side) => given[1 - Int(side)][minute].has(name)
-        :split => 2 * rank <= end - start
-        :split_at(cut) => is_later == (minute >= cut)
-      }
-
-      for edit diary in diaries {
-        if is_allowed { diary[minute].add(name) } else { _ = diary[minute].swap_remove(name) }
-      }
-    }
-  }
-
-  diaries
-}
-
 test "the accounts as settled are the model's" (
-  terms: Terms,
-  owner: Story,
-  customer: Story,
+  terms: ShortTerms,
+  owner: ShortAccount,
+  customer: ShortAccount,
   moves: Moves,
 ) {
-  call = call_of(terms, owner, customer)
+  call = read_short_call(terms, owner, customer)
   points = Disputes(call).points
   decisions = decide(points, moves)
   settlement = settle(call, points, decisions)
-  diaries = model_diaries([owner.diary(terms), customer.diary(terms)], points, decisions)
+  diaries = settled_diaries([owner.diary(terms), customer.diary(terms)], points, decisions)
   for side in Side.all {
     diary = diaries[Int(side)]
     own = settlement.call.account(side)
-    for minute in 0..horizon {
+    for minute in 0..horizon_minutes {
       marks = own.marks.filter(mark => mark.span.covers(minute))
       expect Set.of(marks.map(mark => name_of(mark.fact))) == diary[minute]
       expect diary[minute].has("waiting") == (minute < own.clock_start())

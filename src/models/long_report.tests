@@ -1,9 +1,9 @@
 // The report that a generated call should get, written from the model's figures alone. It's
 // compared line by line, without its layout.
-import ./calendar_model { Call, Difference, Port, Run, Standing, Terms, conceding }
-import ./interactions { Group }
-import ./settlement_model { Outcome }
-import ./timeline { Side }
+import ../interactions { Group }
+import ../timeline { Side }
+import ./long_call { Difference, LongCall, LongTerms, Port, Run, Standing, conceding }
+import ./long_settlement { Outcome }
 
 pub fn without_layout(report: Str) -> List<Text> {
   lines = report.lines().filter(line => not line.is_blank() and not line.starts_with("="))
@@ -130,7 +130,7 @@ fn summary(standing: Standing) -> List<Text> {
   ]
 }
 
-fn without_event(given: Call) -> List<Text> {
+fn without_event(given: LongCall) -> List<Text> {
   causes = given.causes_without_event()
   if causes.is_empty() { [] } else { ["Exceptions with no event: {causes.join(", ")}"] }
 }
@@ -138,7 +138,7 @@ fn without_event(given: Call) -> List<Text> {
 // How one side counts a minute. `is_spent` is none if its clock isn't running.
 data Cell { text: Text, rate: Int = 0, is_spent: Bool? = none }
 
-fn cell(terms: Terms, names: Set<Text>, is_spent: Bool) -> Cell {
+fn cell(terms: LongTerms, names: Set<Text>, is_spent: Bool) -> Cell {
   if names.has("completed") { return Cell { text: "completed" } }
   is_early = names.has("waiting")
   if is_early and (terms.early_work == 0 or not names.has("work")) {
@@ -159,7 +159,7 @@ fn cell(terms: Terms, names: Set<Text>, is_spent: Bool) -> Cell {
 
 data Row { start: Int, end: Int, owner: Cell, customer: Cell }
 
-fn rows(call: Call, diaries: [List<Set<Text>>]) -> List<Row> {
+fn rows(call: LongCall, diaries: [List<Set<Text>>]) -> List<Row> {
   runs: List<Run> = diaries.map(diary => call.terms.run(diary))
   (start, end) = call.extent()
   var found = List<Row>()
@@ -217,7 +217,7 @@ fn section(title: Str, first: Str, lines: List<Text>) -> List<Text> {
   top + lines
 }
 
-fn change(terms: Terms, before: [Set<Text>], after: [Set<Text>]) -> Text {
+fn change(terms: LongTerms, before: [Set<Text>], after: [Set<Text>]) -> Text {
   cents = terms.cents(after)
   moved = cents - terms.cents(before)
   if moved == 0 { return "no change" }
@@ -231,7 +231,7 @@ fn concessions(standing: Standing, conceded: [Difference]) -> List<Text> {
   })
 }
 
-fn heading(call: Call, number: Int, point: Difference) -> Text {
+fn heading(call: LongCall, number: Int, point: Difference) -> Text {
   subject: Text = match point.name {
     "waiting" => "The {point.side.name} says that the clock hadn't started"
     "completed" => "The {point.side.name} says that loading was over"
@@ -267,7 +267,7 @@ fn point_list(standing: Standing, groups: [Group]) -> List<Text> {
   )
 }
 
-fn evidence(call: Call, side: Side, point: Difference) -> List<Text> {
+fn evidence(call: LongCall, side: Side, point: Difference) -> List<Text> {
   var lines = List<Text>()
   for index, entry in call.entries(side) {
     if entry.name == point.name and max(entry.start, point.start) <= min(entry.end, point.end) {

@@ -1,15 +1,15 @@
 // Generated port calls that last for days, with weekly times, holidays, office hours and a change
 // of the clocks. The slow model of them uses none of the real calendar, time zones or clock.
 import time
-import ./disputes { Point }
-import ./model { Quarters, When, links_among, name_of }
-import ./port_call { PortCall }
-import ./samples { read_call }
-import ./timeline { Side }
+import ../disputes { Point }
+import ../port_call { PortCall }
+import ../samples { read_call }
+import ../timeline { Side }
+import ./common { Quarters, When, links_among, name_of }
 
 // Hours and minutes are counted from the midnight that starts a Friday at the port. Events fall on
 // the hour, and even a notice that waits out every holiday takes effect before this one.
-pub const horizon = 29 * 24
+pub const horizon_hours = 29 * 24
 
 // At the hour `change`, the port's clocks move by `shift` hours.
 pub table Port   | zone: Str          | friday: Str  | offset: Int | change: Int | shift: Int {
@@ -85,11 +85,11 @@ fn Times.covers(self, wall: Int) -> Bool {
   false
 }
 
-pub type Kind = rain | work | crane | weekend | holiday
+pub type LongKind = rain | work | crane | weekend | holiday
 pub type Hour = Int where 0 <= it < 120
 pub type Holiday = Int where 0 <= it < 12
 
-pub data Clause { quarters: Quarters, when: When, unless_used: Bool }
+pub data LongClause { quarters: Quarters, when: When, unless_used: Bool }
 
 // The second rate leaves fractions of a cent to be rounded.
 pub table Rate | cents: Int {
@@ -111,7 +111,7 @@ pub data Cargo { loading: Loading, extra_kilos: Quarters }
 pub type FewTimes = List<Times> where it.size <= 2
 pub type Holidays = List<Holiday> where it.size <= 3
 
-pub data Terms {
+pub data LongTerms {
   port: Port,
   allowance_hours: Hour,
   allowance_minutes: Quarters,
@@ -120,36 +120,36 @@ pub data Terms {
   early_work: Quarters,
   is_demurrage_odd: Bool,
   despatch: Rate,
-  clauses: (Clause, Clause, Clause, Clause),
+  clauses: (LongClause, LongClause, LongClause, LongClause),
   usual_weekend: Bool,
   other_weekends: FewTimes,
   holidays: Holidays,
   office_hours: FewTimes,
 }
 
-pub fn Terms.exceptions(self) -> List<(Text, Clause)> {
+pub fn LongTerms.exceptions(self) -> List<(Text, LongClause)> {
   [("rain", @clauses.0), ("crane", @clauses.1), ("weekend", @clauses.2), ("holiday", @clauses.3)]
 }
 
-fn Terms.weekends(self) -> List<Times> {
+fn LongTerms.weekends(self) -> List<Times> {
   saturday_noon_to_monday = Times { is_daily: false, day: 1, more_days: 1, start: 12, extra: 19 }
   if @usual_weekend { @other_weekends + [saturday_noon_to_monday] } else { @other_weekends }
 }
 
-fn Terms.demurrage(self) -> Rate {
+fn LongTerms.demurrage(self) -> Rate {
   if @is_demurrage_odd { :odd } else { :round }
 }
 
-fn Terms.minutes_allowed(self) -> Int { @allowance_hours * 60 + @allowance_minutes }
+fn LongTerms.minutes_allowed(self) -> Int { @allowance_hours * 60 + @allowance_minutes }
 
-fn Terms.kilos(self, cargo: Cargo) -> Int {
+fn LongTerms.kilos(self, cargo: Cargo) -> Int {
   @minutes_allowed() * cargo.loading.kilos_per_day / (24 * 60) + cargo.extra_kilos
 }
 
 // The model's clock counts quarters of a minute. The allowance is in this many parts of a quarter.
-pub fn Terms.parts(self) -> Int { @cargo?.loading.kilos_per_day else 1 }
+pub fn LongTerms.parts(self) -> Int { @cargo?.loading.kilos_per_day else 1 }
 
-pub fn Terms.allowance(self) -> Int {
+pub fn LongTerms.allowance(self) -> Int {
   if @cargo is some(cargo) { @kilos(cargo) * quarters_per_day } else { @minutes_allowed() * 4 }
 }
 
@@ -157,7 +157,7 @@ fn tonnes(kilos: Int) -> Text {
   "{(kilos / 1000).with_commas()}.{(kilos % 1000).zero_pad(3)}"
 }
 
-fn Terms.allowance_text(self) -> Text {
+fn LongTerms.allowance_text(self) -> Text {
   cargo = @cargo else return "{@minutes_allowed()}m"
   (kilos, per_day) = (@kilos(cargo), cargo.loading.kilos_per_day)
 
@@ -171,14 +171,14 @@ fn Terms.allowance_text(self) -> Text {
 
 fn Rate.text(self) -> Text { "{@cents / 100}.{(@cents % 100).zero_pad(2)} per day" }
 
-pub fn Terms.text(self) -> Text {
+pub fn LongTerms.text(self) -> Text {
   var text = "currency: X\nzone: {@port.zone}\nallowance: {@allowance_text()}\n"
   text.add("demurrage: {@demurrage().text()}\ndespatch: {@despatch.text()}\n")
   text.add("turn time: {@turn_time}h\nearly work: {@early_work}/4\n")
   for (cause, clause) in @exceptions() {
-    extent = clause.when.name.replace("_", " ")
+    scope = clause.when.name.replace("_", " ")
     used = if clause.unless_used { ", unless used" } else { "" }
-    text.add("exception: {cause}, {clause.quarters}/4, {extent}{used}\n")
+    text.add("exception: {cause}, {clause.quarters}/4, {scope}{used}\n")
   }
 
   for times in @weekends() { text.add("weekly: weekend, {times.text()}\n") }
@@ -187,45 +187,51 @@ pub fn Terms.text(self) -> Text {
   text
 }
 
-fn Terms.is_holiday(self, hour: Int) -> Bool {
+fn LongTerms.is_holiday(self, hour: Int) -> Bool {
   @holidays.any(day => day == @port.reached(hour) / 24)
 }
 
-fn Terms.takes_notices(self, hour: Int) -> Bool {
+fn LongTerms.takes_notices(self, hour: Int) -> Bool {
   if @office_hours.is_empty() { return true }
   @office_hours.any(times => times.covers(@port.reached(hour))) and not @is_holiday(hour)
 }
 
-pub fn Terms.clock_start(self, notice: Int) -> Int {
+pub fn LongTerms.clock_start(self, notice: Int) -> Int {
   var hour = notice
   while not @takes_notices(hour) { hour += 1 }
   hour + @turn_time
 }
 
-pub data Event { kind: Kind, start: Hour, extra: HourOfDay }
-pub type Events = List<Event> where it.size <= 4
-pub type FewEvents = List<Event> where it.size <= 2
+pub data LongEvent { kind: LongKind, start: Hour, extra: HourOfDay }
+pub type Events = List<LongEvent> where it.size <= 4
+pub type FewEvents = List<LongEvent> where it.size <= 2
 
 // How one side tells the call. It has few events of its own, to keep the points few.
 pub data Version { notice: Hour, completed_early: HourOfDay, events: FewEvents }
 
-pub data Call { terms: Terms, lasted: Hour, agreed: Events, owner: Version, customer: Version }
+pub data LongCall {
+  terms: LongTerms,
+  lasted: Hour,
+  agreed: Events,
+  owner: Version,
+  customer: Version,
+}
 
 // One line of an account, and the hours for which it asserts something.
 pub data Entry { name: Text, start: Int, end: Int, source: Text }
 
-fn Call.version(self, side: Side) -> read Version {
+fn LongCall.version(self, side: Side) -> read Version {
   if side is :owner { @owner } else { @customer }
 }
 
-pub fn Call.notice(self, side: Side) -> Int { @version(side).notice / 2 }
+pub fn LongCall.notice(self, side: Side) -> Int { @version(side).notice / 2 }
 
 // A call may be over as soon as it begins, or last into a second weekend.
-pub fn Call.completed(self, side: Side) -> Int {
+pub fn LongCall.completed(self, side: Side) -> Int {
   max(@notice(side), 2 * (119 - @lasted) - @version(side).completed_early)
 }
 
-pub fn Call.entries(self, side: Side) -> List<Entry> {
+pub fn LongCall.entries(self, side: Side) -> List<Entry> {
   port = @terms.port
   notice = @notice(side)
   completed = @completed(side)
@@ -239,14 +245,17 @@ pub fn Call.entries(self, side: Side) -> List<Entry> {
     Entry {
       name: "completed",
       start: completed,
-      end: horizon,
+      end: horizon_hours,
       source: "{port.show(completed * 60)} completed",
     },
   ]
 
   for event in @agreed + @version(side).events {
     // An account that has work after its completion is refused, so its work stops there.
-    end = min(event.start + event.extra + 1, if event.kind is :work { completed } else { horizon })
+    end = min(
+      event.start + event.extra + 1,
+      if event.kind is :work { completed } else { horizon_hours },
+    )
     if end <= event.start { continue }
     source = "{port.show(event.start * 60)} to {port.show(end * 60)} {event.kind.name}"
     entries.push(Entry { name: event.kind.name, start: event.start, end, source })
@@ -255,15 +264,17 @@ pub fn Call.entries(self, side: Side) -> List<Entry> {
   entries
 }
 
-pub fn Call.text(self, side: Side) -> Text { @entries(side).map(entry => entry.source).join("\n") }
+pub fn LongCall.text(self, side: Side) -> Text {
+  @entries(side).map(entry => entry.source).join("\n")
+}
 
-pub fn Call.read(self) -> PortCall { read_call(@terms.text(), @text(:owner), @text(:customer)) }
+pub fn LongCall.read(self) -> PortCall { read_call(@terms.text(), @text(:owner), @text(:customer)) }
 
 // For each hour, the names of all that this side's account and the contract say of it.
-pub fn Call.diary(self, side: Side) -> List<Set<Text>> {
+pub fn LongCall.diary(self, side: Side) -> List<Set<Text>> {
   weekends = @terms.weekends()
-  var diary = List.filled(horizon, Set<Text>())
-  for hour in 0..horizon {
+  var diary = List.filled(horizon_hours, Set<Text>())
+  for hour in 0..horizon_hours {
     wall = @terms.port.reached(hour)
     if weekends.any(times => times.covers(wall)) { diary[hour].add("weekend") }
     if @terms.is_holiday(hour) { diary[hour].add("holiday") }
@@ -276,14 +287,14 @@ pub fn Call.diary(self, side: Side) -> List<Set<Text>> {
   diary
 }
 
-pub fn Clause.is_lifted(self, names: Set<Text>, is_spent: Bool) -> Bool {
+pub fn LongClause.is_lifted(self, names: Set<Text>, is_spent: Bool) -> Bool {
   (@when is :until_spent and is_spent)
     or (@when is :once_spent and not is_spent)
     or (@unless_used and names.has("work"))
 }
 
 // The quarters that a minute adds to the clock.
-pub fn Terms.rate(self, names: Set<Text>, is_spent: Bool) -> Int {
+pub fn LongTerms.rate(self, names: Set<Text>, is_spent: Bool) -> Int {
   if names.has("completed") { return 0 }
   var rate: Int = 4
   if names.has("waiting") {
@@ -301,7 +312,7 @@ pub fn Terms.rate(self, names: Set<Text>, is_spent: Bool) -> Int {
 
 pub data Run { counted: Int, spent_at: Int? }
 
-pub fn Terms.run(self, diary: [Set<Text>]) -> Run {
+pub fn LongTerms.run(self, diary: [Set<Text>]) -> Run {
   allowance = @allowance()
   parts = @parts()
   var counted = 0, spent_at: Int? = none
@@ -323,19 +334,19 @@ pub fn Run.is_spent(self, minute: Int) -> Bool { @spent_at is some(spent) and mi
 const quarters_per_day = 24 * 60 * 4
 
 // The charge before rounding, in cents times the parts in a day.
-pub fn Terms.exact_charge(self, diary: [Set<Text>]) -> Int {
+pub fn LongTerms.exact_charge(self, diary: [Set<Text>]) -> Int {
   over = @run(diary).counted * @parts() - @allowance()
   over * if over > 0 { @demurrage().cents } else { @despatch.cents }
 }
 
-pub fn Terms.cents(self, diary: [Set<Text>]) -> Int {
+pub fn LongTerms.cents(self, diary: [Set<Text>]) -> Int {
   exact = @exact_charge(diary)
   per_day = quarters_per_day * @parts()
   exact.sign() * ((exact.abs() + per_day / 2) / per_day)
 }
 
 // The exceptions whose cause is on no line of either account, and not in the contract's calendar.
-pub fn Call.causes_without_event(self) -> List<Text> {
+pub fn LongCall.causes_without_event(self) -> List<Text> {
   var named = Set.of((@entries(:owner) + @entries(:customer)).map(entry => entry.name))
   if not @terms.weekends().is_empty() { named.add("weekend") }
   if not @terms.holidays.is_empty() { named.add("holiday") }
@@ -343,7 +354,7 @@ pub fn Call.causes_without_event(self) -> List<Text> {
 }
 
 // From the first notice or work to the last completion, in hours.
-pub fn Call.extent(self) -> (Int, Int) {
+pub fn LongCall.extent(self) -> (Int, Int) {
   var start = min(@notice(:owner), @notice(:customer))
   for entry in @entries(:owner) + @entries(:customer) {
     if entry.name == "work" { start = min(start, entry.start) }
@@ -361,10 +372,10 @@ pub fn Difference.word(self) -> Str {
 }
 
 // In the order that they start, with the owner's first, and then by name.
-pub fn Call.differences(self) -> List<Difference> {
+pub fn LongCall.differences(self) -> List<Difference> {
   diaries = [@diary(:owner), @diary(:customer)]
   var found = List<Difference>()
-  for hour in 0..horizon {
+  for hour in 0..horizon_hours {
     for side in Side.all {
       for name in diaries[Int(side)][hour].difference(diaries[1 - Int(side)][hour]) {
         if edit found.first_where(
@@ -381,7 +392,7 @@ pub fn Call.differences(self) -> List<Difference> {
   found.sorted_by(difference => (difference.start, Int(difference.side), difference.word()))
 }
 
-pub fn Call.difference_at(self, point: Point) -> Difference {
+pub fn LongCall.difference_at(self, point: Point) -> Difference {
   start = @terms.port.minute_of(point.span.start)
   end = @terms.port.minute_of(point.span.end)
   expect start % 60 == 0 and end % 60 == 0
@@ -411,13 +422,13 @@ pub fn conceding(own: [Set<Text>], side: Side, conceded: [Difference]) -> List<S
 
 // The two diaries as they now stand, and the differences that are open, each with its number.
 pub data Standing {
-  call: Call,
+  call: LongCall,
   diaries: List<List<Set<Text>>>,
   points: List<Difference>,
   numbers: List<Int>,
 }
 
-pub fn Call.as_given(self) -> Standing {
+pub fn LongCall.as_given(self) -> Standing {
   points = @differences()
   numbers = List.filled_by(points.size, index => index + 1)
   Standing { call: self, diaries: Side.all.map(side => @diary(side)), points, numbers }
@@ -440,7 +451,7 @@ pub fn Standing.links(self) -> List<(Size, Size)> {
 }
 
 // Whether both sides have this in that hour, which may be the one before the diaries begin.
-pub fn Call.shares(self, name: Str, hour: Int) -> Bool {
+pub fn LongCall.shares(self, name: Str, hour: Int) -> Bool {
   if hour >= 0 { return Side.all.all(side => @diary(side)[hour].has(name)) }
   name == "waiting" or (name == "weekend" and @terms.weekends().any(times => times.covers(hour)))
 }

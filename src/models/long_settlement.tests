@@ -1,6 +1,6 @@
 // Generated settlements of a generated call, and a slow model of what they do to its diaries.
-import ./calendar_model { Call, Difference, HourOfDay, Standing }
-import ./timeline { Side }
+import ../timeline { Side }
+import ./long_call { Difference, HourOfDay, LongCall, Standing }
 
 pub type Move = concede(Side) | split
 
@@ -28,7 +28,7 @@ fn in_turn<T: Copy>(choices: [T?], index: Int) -> T? {
 }
 
 // Returns the settlement's file, and what it should do.
-pub fn GeneratedSettlement.written_for(self, call: Call) -> (Text, List<Outcome>) {
+pub fn GeneratedSettlement.written_for(self, call: LongCall) -> (Text, List<Outcome>) {
   points = call.differences()
   var lines = List<Text>(), by_word = Map<Text, (Move, Int)>(), outcomes = List<Outcome>()
   for index, word in Set.of(points.map(point => Text(point.word()))).keys() {
@@ -76,7 +76,7 @@ pub fn GeneratedSettlement.written_for(self, call: Call) -> (Text, List<Outcome>
   (lines.join("\n"), outcomes)
 }
 
-fn allowed_hours(call: Call, point: Difference, conceded_by: Side?, cut: Int) -> (Int, Int) {
+fn allowed_hours(call: LongCall, point: Difference, conceded_by: Side?, cut: Int) -> (Int, Int) {
   if conceded_by == point.side { return (0, 0) }
   if conceded_by is not none { return (point.start, point.end) }
   match (call.shares(point.name, point.start - 1), call.shares(point.name, point.end)) {
@@ -85,7 +85,7 @@ fn allowed_hours(call: Call, point: Difference, conceded_by: Side?, cut: Int) ->
   }
 }
 
-pub fn after(call: Call, outcomes: [Outcome]) -> Standing {
+pub fn after(call: LongCall, outcomes: [Outcome]) -> Standing {
   var standing = call.as_given()
   for outcome in reverse outcomes {
     point = outcome.point
