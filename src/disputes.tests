@@ -1,5 +1,7 @@
 import ./models/common { name_of }
-import ./models/long_call { LongCall, conceding }
+import ./models/long_call { LongCall }
+import ./models/long_clock
+import ./models/long_differences { conceding, difference_at, differences }
 import ./models/short_call {
   ShortAccount, ShortTerms, diary_after, horizon_minutes, read_short_call,
 }
@@ -98,8 +100,8 @@ test "a concession is worth what the model says" (
 }
 
 test "the points are the model's, under a calendar" (generated: LongCall) {
-  found = Disputes(generated.read()).points.map(point => generated.difference_at(point))
-  expect found == generated.differences()
+  found = Disputes(generated.read()).points.map(point => difference_at(generated, point))
+  expect found == differences(generated)
 }
 
 test "a concession is worth what the model says, under a calendar" (
@@ -117,9 +119,9 @@ test "a concession is worth what the model says, under a calendar" (
   own = generated.diary(side)
   priced = disputes.price(side, sets)
   for at, conceded in sets {
-    taken = conceded.map(index => generated.difference_at(disputes.points[index]))
+    taken = conceded.map(index => difference_at(generated, disputes.points[index]))
     expect priced[at].before == call.charge(side)
-    expect priced[at].after.units == generated.terms.cents(conceding(own, side, taken))
+    expect priced[at].after.units == long_clock.cents(generated.terms, conceding(own, side, taken))
   }
 
   expect priced[sets.size - 1].after == call.charge(side.other())

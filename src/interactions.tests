@@ -1,5 +1,7 @@
 import ./models/common { Quarters }
 import ./models/long_call { LongCall }
+import ./models/long_differences { as_given }
+import ./models/long_links { links_in }
 import ./models/short_call { ShortAccount, ShortEvent, ShortTerms, read_short_call, short_links }
 import ./samples { contract_with, day_with, read_call }
 
@@ -104,7 +106,7 @@ test "the flags are the model's, and a set that's too large to try misses none" 
 }
 
 test "the flags are the model's, under a calendar" (generated: LongCall) {
-  expect_links(Disputes(generated.read()), generated.as_given().links())
+  expect_links(Disputes(generated.read()), links_in(as_given(generated)))
 }
 
 fn expect_links(disputes: Disputes, expected: [(Size, Size)]) {

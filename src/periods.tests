@@ -1,4 +1,5 @@
 import ./models/long_call { LongCall }
+import ./models/long_clock
 import ./models/short_call { ShortAccount, ShortTerms, horizon_minutes, read_short_call }
 
 test "the periods and the charges match the model, minute by minute" (
@@ -49,9 +50,9 @@ test "the periods and the charges match the model, across weekends and changes o
   expect found.sum(period => period.span.length()) == (end - start) * 60
   for side in Side.all {
     diary = generated.diary(side)
-    run = terms.run(diary)
+    run = long_clock.run(terms, diary)
     expect call.time_counted(side) * 4 == run.counted * full
-    expect call.charge(side).units == terms.cents(diary)
+    expect call.charge(side).units == long_clock.cents(terms, diary)
 
     var minute = start * 60
     for period in found {
@@ -63,7 +64,8 @@ test "the periods and the charges match the model, across weekends and changes o
       }
 
       for hour in minute / 60..=last / 60 {
-        expect status.share() * 4 == terms.rate(diary[hour], run.is_spent(minute)) * full
+        expect status.share() * 4
+          == long_clock.rate_of(terms, diary[hour], run.is_spent(minute)) * full
       }
 
       minute = last + 1

@@ -1,7 +1,9 @@
 import ./disputes { Disputes }
 import ./interactions
 import ./models/long_call { LongCall }
-import ./models/long_report { expected_report, expected_settlement, groups_of, without_layout }
+import ./models/long_differences { as_given }
+import ./models/long_links { groups_of, links_in }
+import ./models/long_report { expected_report, expected_settlement, without_layout }
 import ./models/long_settlement { GeneratedSettlement }
 import ./samples { contract_with, crane_and_strike, day_with, read_call, too_many_stoppages }
 
@@ -22,8 +24,8 @@ fn call_with(stoppages: [Text]) -> PortCall {
 
 // Every line is compared, so a sum of values can't be printed anywhere.
 test "the whole report is the model's" (generated: LongCall) {
-  given = generated.as_given()
-  expected = expected_report(given, groups_of(given.links()))
+  given = as_given(generated)
+  expected = expected_report(given, groups_of(links_in(given)))
   expect without_layout(write(generated.read())) == expected
 }
 
@@ -34,7 +36,7 @@ test "the whole report of a settlement is the model's" (
   (text, outcomes) = settlement.written_for(generated)
   settled = long_settlement.after(generated, outcomes)
   expected =
-    expected_settlement(settled, outcomes) + expected_report(settled, groups_of(settled.links()))
+    expected_settlement(settled, outcomes) + expected_report(settled, groups_of(links_in(settled)))
   expect without_layout(settled_report(generated.read(), text)) == expected
 }
 
@@ -86,7 +88,7 @@ test "a set that's too large to try is flagged, and priced as a whole" (
 ) {
   call = generated.read()
   groups = interactions.find(Disputes(call), limit)
-  expected = expected_report(generated.as_given(), groups)
+  expected = expected_report(as_given(generated), groups)
   expect without_layout(show_findings(findings.as_given(call, most_tried: limit))) == expected
 }
 

@@ -1,9 +1,13 @@
-// The report that a generated call should get, written from the model's figures alone. It's
+// The report that a generated call should get, written from the long model's figures alone. It's
 // compared line by line, without its layout.
 import ../interactions { Group }
 import ../timeline { Side }
-import ./long_call { Difference, LongCall, LongTerms, Port, Run, Standing, conceding }
+import ./long_call { LongCall }
+import ./long_clock { Run }
+import ./long_differences { Difference, Standing, conceding }
+import ./long_ports { Port }
 import ./long_settlement { Outcome }
+import ./long_terms { LongTerms }
 
 pub fn without_layout(report: Str) -> List<Text> {
   lines = report.lines().filter(line => not line.is_blank() and not line.starts_with("="))
@@ -37,24 +41,6 @@ pub fn expected_settlement(settled: Standing, outcomes: [Outcome]) -> List<Text>
   lines + Side.all.map(
     side => "{side.title}'s charge: {change(call.terms, call.diary(side), settled.diaries[Int(side)])}"
   )
-}
-
-// The points that are linked, directly or through others.
-pub fn groups_of(links: [(Size, Size)]) -> List<Group> {
-  var groups = List<Group>()
-  for (first, _) in links {
-    if groups.any(group => group.points.has(first)) { continue }
-    var members = Set.of([first])
-    while links.first_where(((from, to)) => members.has(from) and not members.has(to))
-        is some((_, next)) {
-      members.add(next)
-    }
-
-    inside = links.filter(((from, _)) => members.has(from))
-    groups.push(Group { points: members.keys().sorted(), links: inside })
-  }
-
-  groups
 }
 
 fn money(cents: Int) -> Text {
@@ -101,8 +87,8 @@ fn first_hour(standing: Standing, side: Side, is_wanted: fn(Set<Text>) -> Bool) 
 fn summary(standing: Standing) -> List<Text> {
   call = standing.call
   terms = call.terms
-  runs = standing.diaries.map(diary => terms.run(diary))
-  cents = standing.diaries.map(diary => terms.cents(diary))
+  runs = standing.diaries.map(diary => long_clock.run(terms, diary))
+  cents = standing.diaries.map(diary => long_clock.cents(terms, diary))
   gap = cents[0] - cents[1]
   [
     "The two accounts",
@@ -145,12 +131,16 @@ fn cell(terms: LongTerms, names: Set<Text>, is_spent: Bool) -> Cell {
     return Cell { text: "not started" }
   }
 
-  rate = terms.rate(names, is_spent)
+  rate = long_clock.rate_of(terms, names, is_spent)
   var text = "{rate * 25}% {if is_spent { "demurrage" } else { "laytime" }}", lifted = List<Text>()
   if is_early { text.add(", early work") }
   for (cause, clause) in terms.exceptions() {
     if not names.has(cause) or clause.quarters == 4 { continue }
-    if clause.is_lifted(names, is_spent) { lifted.push(cause) } else { text.add(", {cause}") }
+    if long_clock.is_lifted(clause, names, is_spent) {
+      lifted.push(cause)
+    } else {
+      text.add(", {cause}")
+    }
   }
 
   if not lifted.is_empty() { text.add(", despite {lifted.join(" and ")}") }
@@ -160,7 +150,7 @@ fn cell(terms: LongTerms, names: Set<Text>, is_spent: Bool) -> Cell {
 data Row { start: Int, end: Int, owner: Cell, customer: Cell }
 
 fn rows(call: LongCall, diaries: [List<Set<Text>>]) -> List<Row> {
-  runs: List<Run> = diaries.map(diary => call.terms.run(diary))
+  runs: List<Run> = diaries.map(diary => long_clock.run(call.terms, diary))
   (start, end) = call.extent()
   var found = List<Row>()
   for minute in start * 60..end * 60 {
@@ -218,8 +208,8 @@ fn section(title: Str, first: Str, lines: List<Text>) -> List<Text> {
 }
 
 fn change(terms: LongTerms, before: [Set<Text>], after: [Set<Text>]) -> Text {
-  cents = terms.cents(after)
-  moved = cents - terms.cents(before)
+  cents = long_clock.cents(terms, after)
+  moved = cents - long_clock.cents(terms, before)
   if moved == 0 { return "no change" }
   "{money(moved)} to the {if moved < 0 { "customer" } else { "owner" }}, making it {charge(cents)}"
 }

@@ -1,6 +1,8 @@
-// Generated settlements of a generated call, and a slow model of what they do to its diaries.
+// The long model's generated settlements, and what they do to a call's diaries.
 import ../timeline { Side }
-import ./long_call { Difference, HourOfDay, LongCall, Standing }
+import ./long_call { LongCall }
+import ./long_differences { Difference, Standing, as_given, differences }
+import ./long_terms { HourOfDay }
 
 pub type Move = concede(Side) | split
 
@@ -29,7 +31,7 @@ fn in_turn<T: Copy>(choices: [T?], index: Int) -> T? {
 
 // Returns the settlement's file, and what it should do.
 pub fn GeneratedSettlement.written_for(self, call: LongCall) -> (Text, List<Outcome>) {
-  points = call.differences()
+  points = differences(call)
   var lines = List<Text>(), by_word = Map<Text, (Move, Int)>(), outcomes = List<Outcome>()
   for index, word in Set.of(points.map(point => Text(point.word()))).keys() {
     move = in_turn(@by_name, index) else continue
@@ -86,7 +88,7 @@ fn allowed_hours(call: LongCall, point: Difference, conceded_by: Side?, cut: Int
 }
 
 pub fn after(call: LongCall, outcomes: [Outcome]) -> Standing {
-  var standing = call.as_given()
+  var standing = as_given(call)
   for outcome in reverse outcomes {
     point = outcome.point
     for edit diary in standing.diaries {
