@@ -1,7 +1,7 @@
 // One side's timeline, which has a line such as "2027-03-02 10:00 to 14:00 rain" for each event.
 import ./contract { Contract }
 import ./counting { Fact }
-import ./lines { Invalid, Line, invalid }
+import ./lines { Line, invalid }
 import ./local_time { PortZone, read_date }
 import ./minutes { Minute, Span, earliest, latest }
 import ./timeline { Mark, asserts }

@@ -1,4 +1,5 @@
 import ./contract
+import ./lines { Invalid }
 import ./samples { account_from, contract_with }
 
 fn read_with_rain(text: Str) -> Account {

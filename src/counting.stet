@@ -162,19 +162,13 @@ pub spec fn is_idle(facts: [Fact]) -> Bool {
   facts.has(:completed) or (facts.has(:waiting) and not facts.has(:work))
 }
 
+pub spec fn are_same_or_idle(a: [Fact], b: [Fact]) -> Bool {
+  same_facts(a, b) or (is_idle(a) and is_idle(b))
+}
+
 pub spec fn count_alike(rules: Rules, a: [Fact], b: [Fact]) -> Bool {
   lowest_share(rules, a, false) == lowest_share(rules, b, false)
     and lowest_share(rules, a, true) == lowest_share(rules, b, true)
-}
-
-// Listing an event twice, or in another order, changes nothing.
-pub proof fn only_the_set_of_facts_matters(rules: Rules, a: [Fact], b: [Fact]) {
-  require every fact in a { b.has(fact) }
-  require every fact in b { a.has(fact) }
-
-  claim every is_spent: Bool {
-    lowest_share(rules, a, is_spent) == lowest_share(rules, b, is_spent)
-  }
 }
 
 pub proof fn once_spent_takes_nothing_off_laytime(a: Rules, b: Rules, facts: [Fact]) {
@@ -183,8 +177,9 @@ pub proof fn once_spent_takes_nothing_off_laytime(a: Rules, b: Rules, facts: [Fa
   claim lowest_share(a, facts, false) == lowest_share(b, facts, false)
 }
 
+// So listing an event twice, or in another order, changes nothing.
 pub proof fn same_or_idle_facts_count_alike(rules: Rules, a: [Fact], b: [Fact]) {
-  require same_facts(a, b) or (is_idle(a) and is_idle(b))
+  require are_same_or_idle(a, b)
 
   claim count_alike(rules, a, b)
 }

@@ -2,8 +2,8 @@
 part proofs/points, proofs/concessions
 
 import ./clock { Stretch, Ticks }
-import ./counting { Fact, Rules, count_alike, is_idle, same_facts }
-import ./minutes { Minute, Span, earliest, latest }
+import ./counting { Fact, Rules, count_alike, same_facts }
+import ./minutes { Minute, Span, latest }
 import ./money { Money, Tariff }
 import ./port_call { PortCall }
 import ./timeline { Side, Slice, is_stretch_of }

@@ -184,7 +184,12 @@ pub proof fn identical_accounts_have_no_disputed_period(call: PortCall) {
   prove every minute: Int {
     call.clock_at(:owner, minute) == call.clock_at(:customer, minute)
   } by {
-    port_call.identical_accounts_keep_the_same_time(call, :owner, call, :customer, minute)
+    port_call.same_or_idle_facts_keep_the_same_time(
+      call,
+      :owner,
+      at => call.facts_at(:customer, at),
+      minute,
+    )
   }
 
   if divide(call) returns periods {

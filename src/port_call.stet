@@ -4,7 +4,7 @@ part proofs/port_call
 import ./account { Account }
 import ./clock { Stretch, Ticks }
 import ./contract { Contract }
-import ./counting { Fact, count_alike, is_idle, same_facts }
+import ./counting { Fact, count_alike }
 import ./minutes { Minute, Span, earliest, latest }
 import ./money { Money }
 import ./timeline { Mark, Side, Slice, asserted_at, asserts }
@@ -181,31 +181,17 @@ pub fn PortCall.time_counted(self, side: Side) -> Ticks {
   claim result == @clock_at(side, latest)
 
   own = @account(side)
-  rules = @contract.rules
-  allowance = @contract.tariff.allowance.ticks
   calendar = @contract.marks(own.extent)
   marks = with_marks(own, calendar)
 
   // Outside its own extent, an account is idle, so the rest of the calendar doesn't matter.
-  prove every minute in earliest..latest {
-    count_alike(rules, asserted_at(marks, minute), @facts_at(side, minute))
-  } by {
-    counting.same_or_idle_facts_count_alike(
-      rules,
-      asserted_at(marks, minute),
-      @facts_at(side, minute),
-    )
-  }
-
-  proof timeline.alike_diaries_count_the_same(
-    rules,
-    allowance,
+  proof same_or_idle_facts_keep_the_same_time(
+    self,
+    side,
     minute => asserted_at(marks, minute),
-    minute => @facts_at(side, minute),
     latest,
   )
-
-  timeline.time_counted(rules, allowance, marks)
+  timeline.time_counted(@contract.rules, @contract.tariff.allowance.ticks, marks)
 }
 
 pub fn PortCall.spent_at(self, side: Side) -> Minute {
@@ -238,7 +224,7 @@ pub proof fn identical_accounts_cost_the_same(
 
   claim if a.charge(a_side) returns one and b.charge(b_side) returns other { one == other }
 
-  identical_accounts_keep_the_same_time(a, a_side, b, b_side, latest)
+  same_or_idle_facts_keep_the_same_time(a, a_side, minute => b.facts_at(b_side, minute), latest)
 }
 
 // The contracts differ just in their `once spent` exceptions, and this side's account is the same.

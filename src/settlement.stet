@@ -1,13 +1,13 @@
 // Rewrites both accounts as a settlement says, so that the usual clock can be run on them.
 part proofs/settlement
 
-import ./counting { Fact, count_alike, same_facts }
+import ./counting { Fact }
 import ./disputes { Disputes, Point, lists_differences }
-import ./minutes { Minute, Span, earliest, latest }
+import ./minutes { Span, earliest, latest }
 import ./periods
 import ./port_call { PortCall }
 import ./settlement_file { Decision, Way }
-import ./timeline { Mark, Side, asserts }
+import ./timeline { Mark, Side }
 
 // Of the point's minutes, both accounts have its fact in just those that are allowed.
 pub data Ruling { index: Size, point: Point, decision: Decision, allowed: Span }

@@ -181,41 +181,15 @@ proof fn trial_runs_as_conceded(found: Disputes, trial: Trial, side: Side, conce
   )
 }
 
-// If a concession leaves the same facts as one side's account has, it has that side's clock.
-proof fn same_facts_give_that_clock(found: Disputes, side: Side, conceded: [Size], like: Side) {
-  require every minute in earliest..latest {
-    same_facts(found.facts_conceding(side, conceded, minute), found.call.facts_at(like, minute))
-  }
-
-  claim found.clock_conceding(side, conceded) == found.call.clock_at(like, latest)
-
-  prove every minute in earliest..latest {
-    count_alike(
-      found.rules,
-      found.facts_conceding(side, conceded, minute),
-      found.call.facts_at(like, minute),
-    )
-  } by {
-    counting.same_or_idle_facts_count_alike(
-      found.rules,
-      found.facts_conceding(side, conceded, minute),
-      found.call.facts_at(like, minute),
-    )
-  }
-
-  timeline.alike_diaries_count_the_same(
-    found.rules,
-    found.tariff.allowance.ticks,
-    minute => found.facts_conceding(side, conceded, minute),
-    minute => found.call.facts_at(like, minute),
-    latest,
-  )
-}
-
 proof fn conceding_nothing_changes_nothing(found: Disputes, side: Side) {
   claim found.clock_conceding(side, []) == found.call.clock_at(side, latest)
 
-  same_facts_give_that_clock(found, side, [], side)
+  port_call.same_or_idle_facts_keep_the_same_time(
+    found.call,
+    side,
+    minute => found.facts_conceding(side, [], minute),
+    latest,
+  )
 }
 
 proof fn conceding_everything_gives_the_other_clock(found: Disputes, side: Side, conceded: [Size]) {
@@ -223,5 +197,10 @@ proof fn conceding_everything_gives_the_other_clock(found: Disputes, side: Side,
 
   claim found.clock_conceding(side, conceded) == found.call.clock_at(side.other(), latest)
 
-  same_facts_give_that_clock(found, side, conceded, side.other())
+  port_call.same_or_idle_facts_keep_the_same_time(
+    found.call,
+    side.other(),
+    minute => found.facts_conceding(side, conceded, minute),
+    latest,
+  )
 }

@@ -62,36 +62,34 @@ pub proof fn nothing_counts_outside(call: PortCall, side: Side, start: Int, end:
   if start < end { nothing_counts_outside(call, side, start, end - 1) }
 }
 
-pub proof fn identical_accounts_keep_the_same_time(
-  a: PortCall,
-  a_side: Side,
-  b: PortCall,
-  b_side: Side,
+// A diary gives this side's clock if, in every minute, it has this side's facts or both are idle.
+pub proof fn same_or_idle_facts_keep_the_same_time(
+  call: PortCall,
+  side: Side,
+  diary: fn(Int) -> [Fact],
   end: Int,
 ) {
-  require identical(a.contract, b.contract)
-  require every fact: Fact, minute: Int {
-    a.says(a_side, fact, minute) == b.says(b_side, fact, minute)
+  spec rules = call.contract.rules
+  spec allowance = call.contract.tariff.allowance.ticks
+
+  require every minute in earliest..end {
+    counting.are_same_or_idle(call.facts_at(side, minute), diary(minute))
   }
 
-  claim a.clock_at(a_side, end) == b.clock_at(b_side, end)
+  claim call.clock_at(side, end) == timeline.minute_by_minute(rules, allowance, diary, end)
 
-  spec rules = a.contract.rules
   prove every minute in earliest..end {
-    count_alike(rules, a.facts_at(a_side, minute), b.facts_at(b_side, minute))
+    count_alike(rules, call.facts_at(side, minute), diary(minute))
   } by {
-    counting.same_or_idle_facts_count_alike(
-      rules,
-      a.facts_at(a_side, minute),
-      b.facts_at(b_side, minute),
-    )
+    counting.same_or_idle_facts_count_alike(rules, call.facts_at(side, minute), diary(minute))
   }
 
+  // Each minute counts alike, so the two clocks never part.
   timeline.alike_diaries_count_the_same(
     rules,
-    a.contract.tariff.allowance.ticks,
-    minute => a.facts_at(a_side, minute),
-    minute => b.facts_at(b_side, minute),
+    allowance,
+    minute => call.facts_at(side, minute),
+    diary,
     end,
   )
 }

@@ -70,35 +70,6 @@ proof fn rulings_settle_their_points(
   claim is_settled_as(settled, given, points, decisions)
 }
 
-proof fn same_facts_keep_the_same_time(
-  call: PortCall,
-  side: Side,
-  diary: fn(Int) -> [Fact],
-  end: Int,
-) {
-  spec rules = call.contract.rules
-  spec allowance = call.contract.tariff.allowance.ticks
-
-  require every minute in earliest..end { same_facts(call.facts_at(side, minute), diary(minute)) }
-
-  claim call.clock_at(side, end) == timeline.minute_by_minute(rules, allowance, diary, end)
-
-  prove every minute in earliest..end {
-    count_alike(rules, call.facts_at(side, minute), diary(minute))
-  } by {
-    counting.same_or_idle_facts_count_alike(rules, call.facts_at(side, minute), diary(minute))
-  }
-
-  // Each minute counts alike, so the two clocks never part.
-  timeline.alike_diaries_count_the_same(
-    rules,
-    allowance,
-    minute => call.facts_at(side, minute),
-    diary,
-    end,
-  )
-}
-
 proof fn settled_clocks_agree(
   settled: PortCall,
   given: PortCall,
@@ -111,7 +82,12 @@ proof fn settled_clocks_agree(
 
   claim settled.clock_at(:owner, end) == settled.clock_at(:customer, end)
 
-  same_facts_keep_the_same_time(settled, :owner, minute => settled.facts_at(:customer, minute), end)
+  port_call.same_or_idle_facts_keep_the_same_time(
+    settled,
+    :owner,
+    minute => settled.facts_at(:customer, minute),
+    end,
+  )
 }
 
 proof fn conceded_clocks(
@@ -127,13 +103,13 @@ proof fn conceded_clocks(
   claim settled.clock_at(side, latest) == found.clock_conceding(side, conceded)
   claim settled.clock_at(side.other(), latest) == found.call.clock_at(side.other(), latest)
 
-  same_facts_keep_the_same_time(
+  port_call.same_or_idle_facts_keep_the_same_time(
     settled,
     side,
     minute => found.facts_conceding(side, conceded, minute),
     latest,
   )
-  same_facts_keep_the_same_time(
+  port_call.same_or_idle_facts_keep_the_same_time(
     settled,
     side.other(),
     minute => found.call.facts_at(side.other(), minute),
