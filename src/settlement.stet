@@ -107,7 +107,7 @@ pub fn settle(call: PortCall, points: [Point], decisions: [Decision?]) -> Settle
 
 fn allowed_part(call: PortCall, point: Point, way: Way) -> Span {
   require if way is :split_at(cut) { point.span.start < cut < point.span.end }
-  proved require is_difference(point, call)
+  proved require differs_in_every_minute(point, call)
 
   claim is_allowed_part(result, call, point, way)
 
@@ -141,7 +141,7 @@ fn allows_later_part(call: PortCall, point: Point) -> Bool {
 
 fn amend(call: PortCall, rulings: [Ruling]) -> PortCall {
   proved require every ruling in rulings {
-    is_difference(ruling.point, call) and lies_within(ruling.allowed, ruling.point.span)
+    differs_in_every_minute(ruling.point, call) and lies_within(ruling.allowed, ruling.point.span)
   }
 
   claim is_amended_by(result, call, rulings)

@@ -6,7 +6,7 @@ spec fn differs(slice: Slice, side: Side, fact: Fact) -> Bool {
 }
 
 // The point is a difference in each of its slices, which are among the first `count`.
-spec fn is_difference(point: Point, slices: [Slice], count: Int) -> Bool {
+spec fn differs_in_every_slice(point: Point, slices: [Slice], count: Int) -> Bool {
   point.first_slice <= point.last_slice < count <= slices.size
     and point.span.start == slices[point.first_slice].span.start
     and point.span.end == slices[point.last_slice].span.end
@@ -23,7 +23,7 @@ spec fn are_in_slice_order(first: Point, second: Point) -> Bool {
 }
 
 spec fn are_distinct_differences(points: [Point], slices: [Slice], count: Int) -> Bool {
-  (every i in 0..points.size { is_difference(points[i], slices, count) })
+  (every i in 0..points.size { differs_in_every_slice(points[i], slices, count) })
     and every j in 0..points.size {
       every i in 0..j { are_in_slice_order(points[i], points[j]) }
     }
@@ -66,7 +66,7 @@ proof fn shown_differences_are_real(call: PortCall, slice: Slice, minute: Int) {
 
 // A point has a minute just if it has that minute's slice.
 proof fn slices_and_minutes_agree(point: Point, slices: [Slice], at: Int, minute: Int) {
-  require timeline.tiles(slices, latest), is_difference(point, slices, slices.size)
+  require timeline.tiles(slices, latest), differs_in_every_slice(point, slices, slices.size)
   require 0 <= at < slices.size, slices[at].span.start <= minute < slices[at].span.end
 
   claim (point.first_slice <= at <= point.last_slice)

@@ -2,7 +2,7 @@
 // settled.
 part of settlement
 
-spec fn is_difference(point: Point, call: PortCall) -> Bool {
+spec fn differs_in_every_minute(point: Point, call: PortCall) -> Bool {
   every minute in point.span.start..point.span.end {
     call.says_alone(point.asserted_by, point.fact, minute)
   }
