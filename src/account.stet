@@ -1,10 +1,10 @@
 // One side's timeline, which has a line such as "2027-03-02 10:00 to 14:00 rain" for each event.
+import ./assertions { Mark, asserts }
 import ./contract { Contract }
 import ./counting { Fact }
 import ./lines { Line, invalid }
 import ./local_time { PortZone, read_date }
 import ./minutes { Minute, Span, earliest, latest }
-import ./timeline { Mark, asserts }
 
 // What one line asserts. A notice asserts that the ship waits until the clock starts.
 data Entry { mark: Mark, line: Line }
@@ -30,7 +30,7 @@ pub spec fn Account.facts_at(self, minute: Int) -> [Fact] {
 
   claim every fact: Fact { result.has(fact) == @says(fact, minute) }
 
-  timeline.asserted_at(@marks, minute)
+  assertions.asserted_at(@marks, minute)
 }
 
 // What it is for accounts to be identical: they say the same of every minute.
@@ -173,7 +173,7 @@ pub fn Account.amended(self, withdrawn: [Mark], allowed: [Mark], extent: Span) -
         or (@says(fact, minute) and not asserts(withdrawn, fact, minute)))
   }
 
-  marks = timeline.without(@marks, withdrawn) + allowed.filter(mark => mark.span.length() > 0)
+  marks = assertions.without(@marks, withdrawn) + allowed.filter(mark => mark.span.length() > 0)
   Account { notice: @notice, marks, extent, entries: @entries }
 }
 

@@ -1,6 +1,7 @@
 // The contract's file, which has a line such as "allowance: 72h" for each term.
 import time
 import ./allowance { Allowance }
+import ./assertions { Mark, asserts }
 import ./calendar { Weekly }
 import ./counting { Exception, Fact, Rules, Scope }
 import ./lines { Line, invalid }
@@ -8,7 +9,6 @@ import ./local_time { PortZone }
 import ./minutes { Length, Minute, Span }
 import ./money { Tariff }
 import ./quantities
-import ./timeline { Mark, asserts }
 
 pub data Contract {
   currency: Text = "",

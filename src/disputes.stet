@@ -6,7 +6,8 @@ import ./counting { Fact, Rules, count_alike, same_facts }
 import ./minutes { Minute, Span, latest }
 import ./money { Money, Tariff }
 import ./port_call { PortCall }
-import ./timeline { Side, Slice, is_stretch_of }
+import ./sides { Side }
+import ./timeline { Slice, is_stretch_of }
 
 // An unbroken span in which just one account asserts a fact.
 pub data Point { fact: Fact, asserted_by: Side, span: Span, first_slice: Size, last_slice: Size }

@@ -8,7 +8,8 @@ import graph
 import ./counting { Fact, Rules }
 import ./disputes { Disputes, Point }
 import ./minutes { Minute, earliest, latest }
-import ./timeline { Side, Slice }
+import ./sides { Side }
+import ./timeline { Slice }
 
 // A larger set is flagged as a whole.
 pub const most_tried = 14

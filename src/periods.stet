@@ -4,7 +4,8 @@ part proofs/periods
 import ./counting { Fact, Rules, Share, full, lowest_share }
 import ./minutes { Span, earliest, latest }
 import ./port_call { PortCall }
-import ./timeline { Side, Slice }
+import ./sides { Side }
+import ./timeline { Slice }
 
 pub data Counting {
   share: Share,

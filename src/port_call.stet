@@ -2,12 +2,14 @@
 part proofs/port_call
 
 import ./account { Account }
+import ./assertions { Mark, asserted_at, asserts }
 import ./clock { Stretch, Ticks }
 import ./contract { Contract }
 import ./counting { Fact, count_alike }
 import ./minutes { Minute, Span, earliest, latest }
 import ./money { Money }
-import ./timeline { Mark, Side, Slice, asserted_at, asserts }
+import ./sides { Side }
+import ./timeline { Slice }
 
 pub data PortCall { contract: Contract, owner: Account, customer: Account }
 

@@ -9,7 +9,7 @@ import ./periods { Period, Status }
 import ./port_call { PortCall }
 import ./quantities { show_length, show_money, show_parts, show_share, show_ticks }
 import ./settlement { Ruling, Settlement }
-import ./timeline { Side }
+import ./sides { Side }
 
 pub fn write(call: PortCall) -> Text { show_findings(findings.as_given(call)) }
 

@@ -1,13 +1,14 @@
 // Rewrites both accounts as a settlement says, so that the usual clock can be run on them.
 part proofs/settlement
 
+import ./assertions { Mark }
 import ./counting { Fact }
 import ./disputes { Disputes, Point, lists_differences }
 import ./minutes { Span, earliest, latest }
 import ./periods
 import ./port_call { PortCall }
 import ./settlement_file { Decision, Way }
-import ./timeline { Mark, Side }
+import ./sides { Side }
 
 // Of the point's minutes, both accounts have its fact in just those that are allowed.
 pub data Ruling { index: Size, point: Point, decision: Decision, allowed: Span }

@@ -3,7 +3,7 @@ import ./disputes { Point }
 import ./lines { Line, invalid }
 import ./local_time { PortZone, read_date }
 import ./minutes { Minute, Span }
-import ./timeline { Side }
+import ./sides { Side }
 
 pub type Way = concedes(Side) | split | split_at(Minute)
 

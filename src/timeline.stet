@@ -1,27 +1,11 @@
 // Lays the two accounts side by side, and cuts them wherever either one changes.
 part proofs/timeline
 
+import ./assertions { Mark, asserted_at }
 import ./clock { Stretch, Ticks }
 import ./counting { Fact, Rules, count_alike, lowest_share }
 import ./minutes { Minute, Span, earliest, latest }
-
-pub table Side | title: Str {
-  owner        | "Owner"
-  customer     | "Customer"
-}
-
-pub fn Side.other(self) -> Side {
-  claim result != self
-
-  if self is :owner { :customer } else { :owner }
-}
-
-// An account's assertion that something was so throughout a span.
-pub data Mark { fact: Fact, span: Span }
-
-pub fn Mark.overlaps(self, other: Mark) -> Bool {
-  @span.overlaps(other.span) and @fact == other.fact
-}
+import ./sides { Side }
 
 // A span in which neither account changes. A fact may be listed more than once.
 pub data Slice { span: Span, owner: List<Fact>, customer: List<Fact> }
@@ -32,59 +16,6 @@ pub spec fn Slice.says(self, side: Side) -> [Fact] {
 
 pub fn Slice.facts(self, side: Side) -> [Fact] {
   if side is :owner { @owner } else { @customer }
-}
-
-pub spec fn asserts(marks: [Mark], fact: Fact, minute: Int) -> Bool {
-  any mark in marks {
-    mark.fact == fact and mark.span.start <= minute < mark.span.end
-  }
-}
-
-pub spec fn asserted_at(marks: [Mark], minute: Int) -> [Fact] {
-  opaque
-
-  claim every fact: Fact { result.has(fact) == asserts(marks, fact, minute) }
-
-  marks.filter(mark => mark.span.start <= minute < mark.span.end).map(mark => mark.fact)
-}
-
-// What's left of the marks, once all that `withdrawn` asserts has been cut out of them.
-pub fn without(marks: [Mark], withdrawn: [Mark]) -> List<Mark> {
-  claim every fact: Fact, minute: Int {
-    asserts(result, fact, minute)
-      == (asserts(marks, fact, minute) and not asserts(withdrawn, fact, minute))
-  }
-
-  var left = copy marks
-  for gone in withdrawn { cut_out(edit left, gone) }
-  left
-}
-
-fn cut_out(edit marks: List<Mark>, gone: Mark) {
-  claim every fact: Fact, minute: Int {
-    asserts(marks, fact, minute)
-      == (asserts(old marks, fact, minute) and not (gone.fact == fact and gone.span.covers(minute)))
-  }
-
-  hit = marks.filter(mark => mark.overlaps(gone))
-  if hit.is_empty() { return }
-  marks.retain(mark => not mark.overlaps(gone))
-  spec missed = marks
-  for at, mark in hit {
-    invariant every fact: Fact, minute: Int {
-      asserts(marks, fact, minute)
-        == (asserts(missed, fact, minute)
-          or (asserts(hit[..at], fact, minute) and not gone.span.covers(minute)))
-    }
-
-    if mark.span.start < gone.span.start {
-      marks.push(Mark { ..mark, span: Span { ..mark.span, end: gone.span.start } })
-    }
-
-    if gone.span.end < mark.span.end {
-      marks.push(Mark { ..mark, span: Span { ..mark.span, start: gone.span.end } })
-    }
-  }
 }
 
 // The slices run from the earliest minute to `end`, with no gap and no overlap.

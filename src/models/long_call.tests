@@ -1,7 +1,7 @@
 // The long model's generated calls: the two accounts, and each side's diary of what they say.
 import ../port_call { PortCall }
 import ../samples { read_call }
-import ../timeline { Side }
+import ../sides { Side }
 import ./long_ports { horizon_hours }
 import ./long_terms { Hour, HourOfDay, LongTerms }
 

@@ -1,6 +1,6 @@
 // The long model's points, and what conceding them does to a diary.
 import ../disputes { Point }
-import ../timeline { Side }
+import ../sides { Side }
 import ./common { name_of }
 import ./long_call { LongCall }
 import ./long_ports { horizon_hours }

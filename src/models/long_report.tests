@@ -1,7 +1,7 @@
 // The report that a generated call should get, written from the long model's figures alone. It's
 // compared line by line, without its layout.
 import ../interactions { Group }
-import ../timeline { Side }
+import ../sides { Side }
 import ./long_call { LongCall }
 import ./long_clock { Run }
 import ./long_differences { Difference, Standing, conceding }

@@ -1,5 +1,5 @@
 // The long model's generated settlements, and what they do to a call's diaries.
-import ../timeline { Side }
+import ../sides { Side }
 import ./long_call { LongCall }
 import ./long_differences { Difference, Standing, as_given, differences }
 import ./long_terms { HourOfDay }
