@@ -3,11 +3,13 @@ part proofs/points, proofs/concessions
 
 import ./clock { Stretch, Ticks }
 import ./counting { Fact, Rules, count_alike, same_facts }
+import ./diaries
 import ./minutes { Minute, Span, latest }
 import ./money { Money, Tariff }
 import ./port_call { PortCall }
 import ./sides { Side }
-import ./timeline { Slice, is_stretch_of }
+import ./timekeeping { is_stretch_of }
+import ./timeline { Slice }
 
 // An unbroken span in which just one account asserts a fact.
 pub data Point { fact: Fact, asserted_by: Side, span: Span, first_slice: Size, last_slice: Size }
@@ -230,7 +232,7 @@ pub spec fn Disputes.facts_conceding(self, side: Side, conceded: [Size], minute:
 }
 
 pub spec fn Disputes.clock_conceding(self, side: Side, conceded: [Size]) -> Int {
-  timeline.minute_by_minute(
+  diaries.minute_by_minute(
     @rules,
     @tariff.allowance.ticks,
     minute => @facts_conceding(side, conceded, minute),

@@ -9,6 +9,7 @@ import ./counting { Fact, Rules }
 import ./disputes { Disputes, Point }
 import ./minutes { Minute, earliest, latest }
 import ./sides { Side }
+import ./timekeeping
 import ./timeline { Slice }
 
 // A larger set is flagged as a whole.
@@ -48,8 +49,8 @@ fn suspect_sets(disputes: Disputes) -> List<List<Size>> {
   slowest = disputes.trial(point => side_that_counts_less(point))
   fastest = disputes.trial(point => side_that_counts_less(point).other())
   tariff = disputes.tariff
-  spent_soonest = timeline.spent_at(tariff.allowance.ticks, disputes.slices, fastest.stretches)
-  spent_latest = timeline.spent_at(tariff.allowance.ticks, disputes.slices, slowest.stretches)
+  spent_soonest = timekeeping.spent_at(tariff.allowance.ticks, disputes.slices, fastest.stretches)
+  spent_latest = timekeeping.spent_at(tariff.allowance.ticks, disputes.slices, slowest.stretches)
 
   // The points that start before this minute belong in one set.
   var reach: Minute = earliest

@@ -6,9 +6,11 @@ import ./assertions { Mark, asserted_at, asserts }
 import ./clock { Stretch, Ticks }
 import ./contract { Contract }
 import ./counting { Fact, count_alike }
+import ./diaries
 import ./minutes { Minute, Span, earliest, latest }
 import ./money { Money }
 import ./sides { Side }
+import ./timekeeping
 import ./timeline { Slice }
 
 pub data PortCall { contract: Contract, owner: Account, customer: Account }
@@ -73,7 +75,7 @@ pub fn PortCall.causes_without_event(self) -> List<Text> {
 // What one side's clock shows as this minute begins. Every figure in the report is claimed in terms
 // of this, which has no slices and no span to lay the calendar over.
 pub spec fn PortCall.clock_at(self, side: Side, end: Int) -> Int {
-  timeline.minute_by_minute(
+  diaries.minute_by_minute(
     @contract.rules,
     @contract.tariff.allowance.ticks,
     minute => @facts_at(side, minute),
@@ -193,7 +195,7 @@ pub fn PortCall.time_counted(self, side: Side) -> Ticks {
     minute => asserted_at(marks, minute),
     latest,
   )
-  timeline.time_counted(@contract.rules, @contract.tariff.allowance.ticks, marks)
+  timekeeping.time_counted(@contract.rules, @contract.tariff.allowance.ticks, marks)
 }
 
 pub fn PortCall.spent_at(self, side: Side) -> Minute {
@@ -202,8 +204,8 @@ pub fn PortCall.spent_at(self, side: Side) -> Minute {
   }
 
   slices = @slices()
-  runs = timeline.stretches(@contract.rules, slices, side)
-  spent = timeline.spent_at(@contract.tariff.allowance.ticks, slices, runs)
+  runs = timekeeping.stretches(@contract.rules, slices, side)
+  spent = timekeeping.spent_at(@contract.tariff.allowance.ticks, slices, runs)
   proof spent_by_the_clock(self, side, slices, runs, spent)
   spent
 }

@@ -171,7 +171,7 @@ proof fn trial_runs_as_conceded(found: Disputes, trial: Trial, side: Side, conce
     trial_minute_counts_as_conceded(found, trial.winners, side, conceded, at, minute)
   }
 
-  timeline.slices_add_up(
+  timekeeping.slices_add_up(
     found.rules,
     found.tariff.allowance.ticks,
     minute => found.facts_conceding(side, conceded, minute),

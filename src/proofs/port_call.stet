@@ -23,15 +23,15 @@ proof fn spent_by_the_clock(
   spec rules = call.contract.rules
   spec allowance = call.contract.tariff.allowance.ticks
 
-  require call.is_cut_into(slices), timeline.is_spent_from(spent, allowance, slices, runs)
+  require call.is_cut_into(slices), timekeeping.is_spent_from(spent, allowance, slices, runs)
   require every i in 0..slices.size {
-    timeline.is_stretch_of(runs[i], rules, slices[i].span, slices[i].says(side))
+    timekeeping.is_stretch_of(runs[i], rules, slices[i].span, slices[i].says(side))
   }
 
   claim every minute in earliest..latest {
     (minute >= spent) == (call.clock_at(side, minute) >= allowance)
   } by {
-    timeline.spent_by_the_diary(
+    timekeeping.spent_by_the_diary(
       rules,
       allowance,
       at => call.facts_at(side, at),
@@ -43,7 +43,7 @@ proof fn spent_by_the_clock(
   }
 
   prove every i in 0..slices.size {
-    timeline.follows(runs[i], rules, slices[i].span, minute => call.facts_at(side, minute))
+    timekeeping.follows(runs[i], rules, slices[i].span, minute => call.facts_at(side, minute))
   } by {
     prove every minute in slices[i].span.start..slices[i].span.end {
       count_alike(rules, slices[i].says(side), call.facts_at(side, minute))
@@ -76,7 +76,7 @@ pub proof fn same_or_idle_facts_keep_the_same_time(
     counting.are_same_or_idle(call.facts_at(side, minute), diary(minute))
   }
 
-  claim call.clock_at(side, end) == timeline.minute_by_minute(rules, allowance, diary, end)
+  claim call.clock_at(side, end) == diaries.minute_by_minute(rules, allowance, diary, end)
 
   prove every minute in earliest..end {
     count_alike(rules, call.facts_at(side, minute), diary(minute))
@@ -85,7 +85,7 @@ pub proof fn same_or_idle_facts_keep_the_same_time(
   }
 
   // Each minute counts alike, so the two clocks never part.
-  timeline.alike_diaries_count_the_same(
+  diaries.alike_diaries_count_the_same(
     rules,
     allowance,
     minute => call.facts_at(side, minute),
