@@ -48,6 +48,16 @@ pub proof fn the_same_events_agree(a: Account, b: Account) {
 
 type Event = notice(Minute) | completed(Minute) | lasting(Mark)
 
+// A line that gives one time.
+data Timed { at: Minute, line: Line }
+
+// An account's lines by their kind, before they've been checked against each other.
+data Gathered {
+  notices: List<Timed> = [],
+  completions: List<Timed> = [],
+  lasting: List<Entry> = [],
+}
+
 pub fn read(terms: Contract, text: Str) -> Account {
   // It runs from the notice, or from earlier work, to its completion.
   claim if succeeds {
@@ -65,43 +75,69 @@ pub fn read(terms: Contract, text: Str) -> Account {
     every minute in earliest..result.notice { result.says(:waiting, minute) }
   }
 
-  var notices = List<(Minute, Line)>(), completions = List<(Minute, Line)>()
-  var entries = List<Entry>()
+  Gathered { notices, completions, lasting } = gather(terms, text)
+  notice = only_notice(notices)
+  completion = only_completion(completions)
+  refuse_early_completion(notice, completion)
+  refuse_late_work(lasting, completion)
+  build(terms, notice, completion, lasting)
+}
+
+fn gather(terms: Contract, text: Str) -> Gathered {
+  var found = Gathered {}
   lines.read_each(lines.split(text), line => match read_event(terms, line.content) {
-    :notice(at) => notices.push((at, line))
-    :completed(at) => completions.push((at, line))
-    :lasting(mark) => entries.push(Entry { mark, line })
+    :notice(at) => found.notices.push(Timed { at, line })
+    :completed(at) => found.completions.push(Timed { at, line })
+    :lasting(mark) => found.lasting.push(Entry { mark, line })
   })
 
-  (notice, notice_line) = notices.first() else fail invalid("there's no notice")
-  if notices.first_where(given => given.0 != notice) is some((_, other)) {
-    fail other.invalid(
-      "this notice differs from the one on line {notice_line.number}: "
+  found
+}
+
+// A notice may be repeated, so long as it's at the same minute.
+fn only_notice(notices: [Timed]) -> Timed {
+  first = notices.first() else fail invalid("there's no notice")
+  if notices.first_where(notice => notice.at != first.at) is some(other) {
+    fail other.line.invalid(
+      "this notice differs from the one on line {first.line.number}: "
         + "keep the one that this side relies on, and make the others comments"
     )
   }
 
-  (completed, completed_line) = completions.first() else fail invalid("there's no 'completed' line")
-  if completions.get(1) is some((_, again)) { fail again.invalid("loading is completed twice") }
-  if completed < notice {
-    fail completed_line.invalid("loading is completed before the notice")
-  }
+  first
+}
 
-  for entry in entries {
-    if entry.mark.fact is :work and entry.mark.span.end > completed {
+fn only_completion(completions: [Timed]) -> Timed {
+  first = completions.first() else fail invalid("there's no 'completed' line")
+  if completions.get(1) is some(again) { fail again.line.invalid("loading is completed twice") }
+  first
+}
+
+fn refuse_early_completion(notice: Timed, completion: Timed) {
+  if completion.at < notice.at {
+    fail completion.line.invalid("loading is completed before the notice")
+  }
+}
+
+fn refuse_late_work(lasting: [Entry], completion: Timed) {
+  for entry in lasting {
+    if entry.mark.fact is :work and entry.mark.span.end > completion.at {
       fail entry.line.invalid("work goes on after loading is completed")
     }
   }
+}
 
-  waiting = Mark { fact: :waiting, span: Span { start: earliest, end: terms.clock_start(notice) } }
-  over = Mark { fact: :completed, span: Span { start: completed, end: latest } }
-  entries.push(Entry { mark: waiting, line: notice_line })
-  entries.push(Entry { mark: over, line: completed_line })
+fn build(terms: Contract, notice: Timed, completion: Timed, take entries: List<Entry>) -> Account {
+  clock_start = terms.clock_start(notice.at)
+  waiting = Mark { fact: :waiting, span: Span { start: earliest, end: clock_start } }
+  over = Mark { fact: :completed, span: Span { start: completion.at, end: latest } }
+  entries.push(Entry { mark: waiting, line: notice.line })
+  entries.push(Entry { mark: over, line: completion.line })
   marks = entries.map(entry => entry.mark)
   Account {
-    notice,
+    notice: notice.at,
     marks,
-    extent: Span { start: beginning(notice, marks), end: completed },
+    extent: Span { start: beginning(notice.at, marks), end: completion.at },
     entries,
   }
 }

@@ -33,6 +33,23 @@ test "an account needs a notice, and a completion that follows it" {
   }
 }
 
+test "of several mistakes, the notice's is refused first, and then the completion's" {
+  work = "1970-01-01 10:00 to 12:00 work\n"
+  early = work + account_from("1970-01-01 08:00", "1970-01-01 07:00")
+  twice = early + "1970-01-01 09:00 completed\n"
+  expect read_with_rain(twice + "1970-01-01 08:01 notice") fails Invalid { line_number: 5, .. }
+  expect read_with_rain(twice) fails Invalid {
+    message: "loading is completed twice",
+    line_number: 4,
+  }
+
+  expect read_with_rain(early) fails Invalid { line_number: 3, .. }
+  expect read_with_rain(early.replace("07:00", "11:00")) fails Invalid {
+    message: "work goes on after loading is completed",
+    line_number: 1,
+  }
+}
+
 test "a line that can't be understood is refused, with its number" {
   line = each(
     "work",
