@@ -1,4 +1,4 @@
-// What the contract's file and the accounts' files have in common: lines, comments and names.
+// What the files of a contract, an account and a settlement share: lines, comments and names.
 import unicode
 
 // Something that can't be understood. `read_each` adds the number of the line that it's on.

@@ -52,6 +52,9 @@ fn run(options: Options) {
 fn main() -> u8 {
   options = cli.read<Options>("port-time", reject_repeats: true) catch e {
     if e.reason is not :repeated { return cli.report(e) }
+
+    // Only an option can be repeated, and --settle is the only one: --help ends the run at once.
+    // Any other that's added will need its own advice, as a test in main.tests points out.
     advice: LogLine = "--settle is given more than once: put the whole settlement in one file"
     return cli.report(cli.invalid("port-time", advice))
   }

@@ -95,6 +95,16 @@ test "a settlement that can't be read exits with 2" with scenarios {
   })
 }
 
+// main answers any repeated option with advice about --settle. If this fails, mend that first.
+test "--settle is the only option that can be repeated" with scenarios {
+  with_files(() => {
+    help = run_command("--help --help")
+    expect help.exit_code == 0
+    options = help.stdout.words().filter(word => word.starts_with("-")).map(word => Text(word))
+    expect options == ["--settle", "-h,", "--help"]
+  })
+}
+
 test "a second --settle is a wrong command line, however it's written" with scenarios {
   first = each("--settle first", "--settle=first")
   second = each("--settle second", "--settle=second", "--settle first", "--settle missing")
