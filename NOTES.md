@@ -20,7 +20,7 @@ None.
 - Names of terms, causes and days ignore case, by Unicode's default rule, which doesn't pair the Turkish ı with I, or İ with i. The report spells a cause as it's compared, so `Straße` is `strasse`.
 - A zone's name has to be in the database's own case.
 - Years run from 1900 to 2999, an allowance or a turn time is at most a century, a daily rate is at most 10,000,000,000, and a loading rate at most 1,000,000,000. These keep the arithmetic exact. So does refusing a fraction such as 1/11: whole percentages and fractions down to tenths all work.
-- An account is refused if it completes twice, completes before its notice, or has work after completion.
+- An account is refused if it completes before its notice, or has work after completion.
 - A side that calls a notice invalid leaves it out, and gives the time from which it accepts one.
 
 ### The calendar

@@ -1,18 +1,99 @@
 # Two Accounts of Port Time
 
-`port-time` reconciles a shipowner's and a cargo customer's accounts of a port call. It runs the loading clock under each account, and prints the agreed periods, the disputed periods, and the money that turns on conceding each point.
+`port-time` is a command for a maritime lawyer who has two accounts of one ship's call at a port: the shipowner's, and that of the customer whose cargo was loaded. It works out what is owed under each account, finds where they disagree, and says how much money turns on each disagreement.
+
+The contract between the two sides allows a set time for loading. That allowance is called **laytime**. If loading takes longer, the customer pays the owner for the delay, and that payment is **demurrage**. If loading takes less, the owner may have to pay the customer for the time saved, and that payment is **despatch**.
+
+The time is kept on a clock, which starts after the ship gives **notice** that it's ready, and stops when loading is completed. The contract lists **exceptions**, such as rain or a broken crane, that stop the clock or slow it. Many of them no longer apply once the allowance is **spent**, which means that all the laytime has been used. So a small disagreement early in a call can be worth a great deal.
+
+## An example
+The program reads three text files. The first has the contract's rules, as in [examples/contract.txt](examples/contract.txt):
+
+    # MV Northern Star, wheat from Rouen
+    currency:   USD
+    zone:       Europe/Paris
+    allowance:  24,000 at 9,000 per day
+    demurrage:  24,000 per day
+    despatch:   12,000 per day
+    turn time:  6h
+
+    exception:  rain, 0%, until spent
+    exception:  ship crane, 50%, always
+    exception:  weekend, 0%, until spent, unless used
+    weekly:     weekend, Sat 12:00 to Mon 08:00
+
+The second is the owner's account, [examples/owner.txt](examples/owner.txt):
+
+    # The master's statement of facts
+    2027-03-03 08:00                      notice  # by email
+    2027-03-03 15:00 to 2027-03-06 12:00  work
+    2027-03-04 10:00 to 13:00             rain    # deck log, page 12
+    2027-03-04 12:00 to 16:00             ship crane
+    2027-03-08 08:00 to 2027-03-10 18:00  work
+    2027-03-08 13:00 to 19:00             rain
+    2027-03-10 18:00                      completed
+
+The third is the customer's account, [examples/customer.txt](examples/customer.txt). It has a later notice, two more hours of rain, and a second breakdown of the crane:
+
+    # The terminal's time sheet
+    2027-03-03 11:00                      notice  # when the holds were passed
+    2027-03-03 15:00 to 2027-03-06 12:00  work
+    2027-03-04 08:00 to 13:00             rain    # port weather station
+    2027-03-04 12:00 to 16:00             ship crane
+    2027-03-08 08:00 to 2027-03-10 18:00  work
+    2027-03-08 13:00 to 19:00             rain
+    2027-03-10 06:00 to 10:00             ship crane
+    2027-03-10 18:00                      completed
+
+From the top of this project, build the program and run it on those files:
 
     stet build
     tmp/main examples/contract.txt examples/owner.txt examples/customer.txt
 
-That prints [examples/report.txt](examples/report.txt). There, two hours of disputed rain cost the owner USD 46,000 to concede, since they push the end of the allowance past a weekend. The disputed notice does the same, so the two are flagged, and priced again as a group.
+The report begins with the **charge** under each account:
+
+    The two accounts
+    ================
+                       Owner                     Customer
+    Notice given       2027-03-03 08:00          2027-03-03 11:00
+    Clock starts       2027-03-03 14:00          2027-03-03 17:00
+    Allowance spent    2027-03-06 10:30          2027-03-08 11:30
+    Loading completed  2027-03-10 18:00          2027-03-10 18:00
+    Time allowed       64h 00m                   64h 00m
+    Time counted       167h 30m                  116h 30m
+    Balance            103h 30m over             52h 30m over
+    Charge             USD 103,500.00 demurrage  USD 52,500.00 demurrage
+
+    The two charges are USD 51,000.00 apart.
+
+Next it lists the periods on which the two clocks agree, and those on which they don't. Then it gives each disagreement, which it calls a **point**. This is the second of three:
+
+    2. Only the customer records rain, 2027-03-04 08:00 to 10:00 (2h 00m)
+       Owner, line 4:             2027-03-04 10:00 to 13:00 rain # deck log, page 12
+       Customer, line 4:          2027-03-04 08:00 to 13:00 rain # port weather station
+       If the owner concedes:     USD 46,000.00 to the customer, making it USD 57,500.00 demurrage
+       If the customer concedes:  USD 2,000.00 to the owner, making it USD 54,500.00 demurrage
+       DON'T ADD:                 its value depends on point 1 (group 1)
+
+A side **concedes** a point by taking the other's word on it. These two hours of rain would cost the owner USD 46,000, because they push the end of its allowance past a weekend, which then doesn't count. The customer's allowance lasts past the weekend either way, so the same point would cost it only USD 2,000.
+
+The last line is a **flag**. Point 1, the later notice, would cost the owner USD 47,000 because of the same weekend, and the weekend can only be lost once. So the two values mustn't be added, and the report ends by pricing both points together:
+
+    Group 1: points 1 and 2
+       If the owner concedes:     USD 49,000.00 to the customer, making it USD 54,500.00 demurrage
+       If the customer concedes:  USD 49,000.00 to the owner, making it USD 101,500.00 demurrage
+
+The whole report is in [examples/report.txt](examples/report.txt).
+
+## The command
+    tmp/main CONTRACT OWNER CUSTOMER [--settle FILE]
 
 Add `--settle FILE` to [price a settlement](#a-settlement). Put the whole settlement in one file, since a second `--settle` is a wrong command line, even if it names the same file.
 
-It exits with 0 after a report, 1 for a mistake in a file, 2 for a wrong command line or a file that can't be read, and 3 if the report couldn't be written.
+The program exits with 0 after a report, 1 for a mistake in a file, 2 for a wrong command line or a file that can't be read, and 3 if the report couldn't be written.
 
 ## The contract
-A text file with one term on each line. `#` starts a comment. The first three terms are required, and the last four may be repeated.
+The contract is a text file with one term on each line. `#` starts a comment. The first three terms are required, and the last four may be repeated.
 
 | Line | Meaning |
 |-|-|
@@ -44,7 +125,7 @@ That takes nothing off while any allowance is left, and applies from the first m
     2027-03-02 08:00 to 14:00              6h 00m  50% demurrage, storm         the same
 
 ## An account
-A text file with one event on each line, in any order, in the port's local time. A comment is quoted in the report, so it's a good place for the source.
+An account is a text file with one event on each line, in any order, in the port's local time. A comment is quoted in the report, so it's a good place for the source.
 
     2027-03-03 08:00                      notice  # by email
     2027-03-03 15:00 to 2027-03-06 12:00  work
@@ -53,17 +134,17 @@ A text file with one event on each line, in any order, in the port's local time.
 
 An account needs a `notice` and a `completed`. Any other event is `work`, or a cause that the contract names. To record a cause that doesn't stop the clock, give it `100%`. In an hour that the clocks repeat, add the offset, as in `02:30+01:00`.
 
-Give the one notice that this side relies on, and make any others comments. An account with notices at different minutes is refused, even if they'd start the clock together, and the message names the first line that differs from one above it. A notice may be repeated at the same minute.
+Give the one notice that this side relies on, and make any others comments. An account with notices at different minutes is refused, even if they'd start the clock together, and the message names the first line that differs from one above it. A notice may be repeated at the same minute. Repeating any other event changes no figure, but a second `completed` line is refused.
 
 ## Reading the report
 - A line under the two charges, such as **`Exceptions with no event: rian, strike`**, lists each cause on an `exception:` line that neither account records at any time, even outside the call. That may be right, or the cause may be misspelled, so that its clause does nothing. A cause with a `weekly:` line isn't listed, and nor is `holiday` if the contract has a `holiday:` date. Each is given once, in lower case and in the contract's order, whatever its share. With none, there's no line, and a settlement never changes it.
 - A period is **agreed** if it adds the same to both clocks, and **disputed** if it doesn't. Agreed facts can give a disputed period, when just one side's allowance is spent.
-- Events of one kind are paired where they overlap. Each part that only one account has is a **point**, shown with the lines behind it, and with what each side's charge becomes if it concedes that point alone.
-- A point is flagged **DON'T ADD** if its value depends on another, for any way in which the rest might be won. Each such group is priced by running the clock again. Values are never totalled.
+- Events of one kind are paired where they overlap. Each unbroken stretch that only one account has is a **point**. It's shown with the lines behind it, and with what each side's charge becomes if it concedes that point alone. Two notices that start the clock at the same minute aren't a point, and nor is anything that the contract's calendar already gives both sides.
+- A point is flagged **DON'T ADD** if its value can depend on who wins another, even if that only shows once other points are conceded. Each such group is priced by running the clock again. Values are never totalled.
 - If more than 14 points might affect each other, there are too many combinations to try. They're all flagged, and the report says "may".
 
 ## A settlement
-A text file that says how some of the points are settled. Comments, line breaks, case and times work as in the other files.
+A settlement is a text file that says how some of the points are settled. Comments, line breaks, case and times work as in the other files.
 
     owner concedes: 1, 4-7, ship crane
     customer concedes: the rest
@@ -97,28 +178,64 @@ The usual report follows, for the accounts as settled. It lists just the open po
 - **The time zones are built in.** If a country changes its rules for the clocks, calls there can be an hour out, with no warning, until the program is built again with newer data.
 - **A long call with many linked points every day can be slow.** With 14 points that affect each other on every day, a call of 30 days took about a second, 90 days took 8 seconds, and a year took two minutes.
 
-## What's proved, and what's tested
-The proofs start once the files have been read, and stop before the figures are put into words. So reading your lines and printing the report are only tested. The proofs hold for any contract and events, in any run that doesn't crash.
+## What's proved
+A proof covers every contract and every pair of accounts, in any run that doesn't crash. The proofs start once the files have been read, and stop before the figures are put into words.
 
-Proved:
-- **Time counted.** It's what you'd get by going through the account and the contract's calendar a minute at a time, and counting each minute once, at the lowest rate that applies to it.
-- **Exceptions.** The allowance is spent from the first minute that begins with none left. An `until spent` exception applies only before that minute, a `once spent` one only from then on, and an `always` one throughout. Nothing else lifts an exception, except work if it says `unless used`.
-- **Half demurrage.** Adding, changing or removing `once spent` exceptions never moves the minute at which an account's allowance is spent, and never changes the charge of an account whose allowance is never spent.
-- **Charges.** A charge is the daily rate, pro rata, to the nearest cent. An allowance that's a cargo over a loading rate isn't rounded first. A customer who stays within the allowance never pays.
-- **Identical accounts.** Accounts that say the same of every minute have the same charge, whichever side gives them and whatever the other side says. Side by side, they have no disputed period and no point. Reordering or repeating events makes no difference, though a second `completed` line is refused. That comments make no difference is only tested.
-- **Periods.** They follow one another with no gap or overlap, and a side's periods add up to its time counted. Each has the rate at which that side's clock runs in every one of its minutes, and is agreed just if the two rates are equal.
-- **Points.** Every difference about the clock's start, completion, work or a cause is in exactly one point. A point is an unbroken stretch of one difference, and has nothing else. Two notices that start the clock at the same minute aren't a difference, and nor is anything that the contract's calendar already gives both sides.
-- **Concessions.** The figure for a point or a group is the charge of that side's account, counted a minute at a time, with the other side's word taken on just those points. It's measured from that side's charge in the summary, and conceding every point arrives at the other side's.
-- **The calendar.** The summary, the periods and the points all count the same weekly times and holidays, wherever the call begins and ends. A notice takes effect in the first minute from then on that the office is open. Which days a weekly time or the office's hours fall on, and turning a day's local times into minutes, are only tested.
-- **Exceptions with no event.** A cause is found to have no event just if it has an exception, no event in either account, and no `weekly:` line or `holiday:` date. So neither clock ever meets it. The list's order, that it has no repeats, and that it goes by the accounts as given are only tested.
-- **Settlements.** In a settled point, both accounts have just what the concession or the split allows, and nothing else in them changes. What's left in dispute is just the open points. All of the above holds for the accounts as settled, so their charges are the clock's. Which line chooses which point is only tested.
-- **Offers.** A side that concedes one point or group, with nothing else settled, gets the figure that was offered for it, and the other side's charge doesn't move. With every point settled, there's one charge and no disputed period.
+**The clock and the charge**
+- The time counted is what you'd get by going through the account and the contract's calendar a minute at a time. Each minute counts once, at the lowest rate that applies to it.
+- The allowance is spent from the first minute that begins with none left.
+- An `until spent` exception applies only before that minute, a `once spent` one only from then on, and an `always` one throughout. Nothing else lifts an exception, except work if it says `unless used`.
+- Adding, changing or removing `once spent` exceptions never moves that minute, and never changes the charge of an account whose allowance is never spent.
+- A charge is the daily rate, pro rata, to the nearest cent. An allowance that's a cargo over a loading rate isn't rounded first. A customer who stays within the allowance never pays.
 
-Only tested:
-- **The DON'T ADD flags,** and which points make up a group. They're compared with a separate slow model, on generated calls that have weekly times, holidays, office hours and seven changes of the clocks.
-- **What the report says,** with or without a settlement, in the same way. That covers the points' order and numbers, which point each value and flag is printed under, the causes and lines that are named, the start and completion that are shown, and that no sum is printed.
-- **Reading the files,** on generated calls and by examples. That covers comments, line breaks, figures that could be read two ways, time zones, that no line of an account is dropped, refusing notices at different minutes, and starting the clock from the notice.
-- **The order of a file's lines.** On generated calls, it changes nothing that's settled or charged.
-- **Mistakes and layout.** Examples cover refusing a line that can't be understood, the exit codes and the report's layout.
+**The calendar**
+- The charges, the periods and the points all count the same weekly times and holidays, wherever the call begins and ends.
+- The time at which a notice takes effect is the first minute, from then on, that the office is open.
+- A cause is found to have no event just if it has an exception, no event in either account, and no `weekly:` line or `holiday:` date. So neither clock ever meets it.
 
-Checked on every run, which stops if a check fails: that no number overflows, that no index is out of range, that a split's time is inside its point, and that each weekly time lies between a day before its date and eight days after it, in UTC. The calendar's proof relies on that last check.
+**Periods and points**
+- The periods follow one another with no gap or overlap, and a side's periods add up to its time counted. Each has the rate at which that side's clock runs, and is agreed just if the two rates are equal.
+- Every difference about the clock's start, completion, work or a cause is in exactly one point. A point is an unbroken stretch of one difference, and has nothing else.
+- Accounts that say the same of every minute have the same charge, whichever side gives them and whatever the other side says. Side by side, they have no disputed period and no point. That includes accounts whose events are the same but reordered or repeated.
+
+**Concessions and settlements**
+- The figure for conceding a point or a group is that side's charge, with the other side's word taken on just those points. It's measured from that side's own charge, and conceding every point arrives at the other side's.
+- In a settled point, both accounts have just what the concession or the split allows, and nothing else in them changes. Just the open points are left in dispute, and all of the above holds for the accounts as settled.
+- A side that concedes one point or group, with nothing else settled, gets the figure that was offered for it, and the other side's charge doesn't move.
+- With every point settled, there's one charge and no disputed period.
+
+## What's only tested
+These are tested on examples, and most of them on generated calls too, whose reports are compared with those of a separate slow model.
+
+- **Reading the files** is only tested. That covers comments, line breaks, figures, time zones, each refusal, and that no line of an account is dropped. It also covers starting an account's clock from its notice, and that the order of a file's lines changes nothing that's settled or charged.
+- **Laying out the calendar** is only tested. That means which days a weekly time or the office's hours fall on, and turning a day's local times into minutes.
+- **The DON'T ADD flags** are only tested, and so is which points make up a group.
+- **Choosing a settlement's points** is only tested. That means which line settles which point.
+- **What the report prints** is only tested. That covers its layout, the points' numbers, which point each value and flag is printed under, the times, causes and lines that it names, and that it never prints a sum of values. It also covers the order of the exceptions with no event, that none is repeated, and that they go by the accounts as given.
+- **The command line and the exit codes** are only tested.
+
+## What's checked on every run
+The program stops if a number would overflow, an index is out of range, or a split's time is outside its point. It also stops if a weekly time doesn't lie between a day before its date and eight days after it, in UTC. The proofs about the calendar rely on that last check.
+
+## Finding your way in the code
+Each module in src/ begins by saying what it's for. A run goes through them in this order:
+
+| Step | Modules |
+|-|-|
+| Read the files | `contract`, `account` and `settlement_file`, which share `lines` |
+| Run each side's clock | `port_call`, `timeline`, `timekeeping`, `clock`, `counting` and `money` |
+| Apply any settlement | `settlement` |
+| Find the periods, points, values and flags | `periods`, `disputes`, `interactions` and `findings` |
+| Print the report | `report` |
+
+The claims stand beside the code, and their longer proofs are in src/proofs/. The claims about an account's time all rest on the definition in src/diaries.stet. [NOTES.md](NOTES.md) has the rules that must always hold, and the finer ones that this page leaves out.
+
+| To test | Add to |
+|-|-|
+| a rule | the `.tests` file beside the module that has the rule, starting from the small contract and accounts in src/samples.tests |
+| what the whole command prints | the file for that subject in src/cases/, with any whole report in src/cases/golden/ |
+| the command line or an exit code | src/main.tests |
+| a rule on generated calls | the slow models in src/models/, which common.tests there introduces |
+| the built program on a very large call | test/large.sh |
+
+To check a change, run `stet prove --thorough`, and then `stet test --thorough --scripts`.

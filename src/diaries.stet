@@ -1,5 +1,5 @@
-// What it means to count time, on which every claim about time rests. A diary gives the facts of
-// each minute. Nothing here is ever run: timekeeping.stet is the code that's proved against it.
+// What it means to count time, for the claims about an account. A diary gives the facts of each
+// minute. Nothing here is ever run: timekeeping.stet is the code that's proved against it.
 import ./counting { Fact, Rules, count_alike, lowest_share }
 import ./minutes { earliest }
 
