@@ -18,7 +18,7 @@ pub data PricedGroup { number: Int, points: List<Int>, is_tried: Bool, values: V
 pub data Findings {
   call: read PortCall,  // The call as it stands, after any settlement.
   causes_without_event: List<Text>,
-  points: List<OpenPoint>,
+  points: List<OpenPoint>,  // These are in the order that they start.
   groups: List<PricedGroup>,
 }
 

@@ -155,6 +155,7 @@ fn disputed_table(found: Findings, disputed: [Period]) -> Text {
   rows = disputed.map(period => {
     var during = List<Int>(), issues = List<Text>()
     for open in found.points {
+      if open.point.span.start >= period.span.end { break }
       if open.point.span.overlaps(period.span) { during.push(open.number) }
     }
 
